@@ -1,0 +1,18 @@
+# Notes
+
+## Open questions about the spec
+- Does every question need all three kinds of flaw? The spec says "swapped, mirrored or turned".
+  Each question has one of each, so that questions are about equally hard.
+- How much of a solid should a choice show? A cube shows three faces and an octahedron four. A
+  tetrahedron shows two, since three at once are too squashed to read.
+
+## Rules that must always hold
+1. Exactly one of the four boxes can be folded from the pattern, however the solid is held, and it's
+   the one that the key names.
+2. No box is called wrong for a difference that nobody can see. A symbol that's turned or mirrored
+   and looks the same is the same.
+3. The pattern is one piece, has every face once, and never overlaps itself.
+4. Two edges have the same number in the key exactly when they meet as the pattern is folded.
+5. What the key says about a wrong box is true of the box that's drawn.
+6. The same seed and solid always give the same question, and the question sheet doesn't give the
+   answer away.
