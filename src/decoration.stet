@@ -1,0 +1,82 @@
+// A solid with a picture on each face, and the views of it that are possible.
+import random { Rng }
+import ./solid { Arrival, Rotation, Solid }
+import ./symbol { Family, Picture, Symbol }
+
+// There's one picture for each face.
+pub data Decoration { solid: Solid, pictures: List<Picture> }
+
+// The pictures at the places that can be seen. A view may be false.
+pub type View = List<Picture>
+
+table symbol_count(solid: Solid, family: Family) -> Size {
+  :tetrahedron | :lopsided => 2
+  :tetrahedron | _         => 1
+  :octahedron  | :lopsided => 4
+  _            | _         => 2
+}
+
+// No symbol is used twice, so that the key can name a face by its symbol. Some are printed in
+// mirror image, so that a backward letter doesn't give a false view away.
+pub fn decorate(solid: Solid, edit rng: Rng) -> Decoration {
+  var pictures = List<Picture>()
+  for family in Family.all {
+    symbols =
+      Symbol.all.filter(symbol => symbol.family == family and symbol.suits(solid.side_count))
+    for symbol in rng.sample(symbols, symbol_count(solid, family)) {
+      base = rng.below(solid.side_count)
+      pictures.push(Picture { symbol, base, is_mirrored: rng.below(2) == 1 })
+    }
+  }
+
+  rng.shuffle(edit pictures)
+  Decoration { solid, pictures }
+}
+
+// Returns a face's picture as it stands at the place where a rotation brings it.
+pub fn Decoration.picture(self, arrival: Arrival) -> Picture {
+  @pictures[arrival.face].turned(-arrival.shift, @solid.side_count)
+}
+
+pub fn Decoration.view(self, rotation: Rotation) -> View {
+  claim is_seen(self, rotation, result)
+
+  rotation[..@solid.shown_count].map(arrival => @picture(arrival))
+}
+
+// Whether the solid can be held so that it looks like this view.
+pub spec fn is_possible(decoration: Decoration, view: [Picture]) -> Bool {
+  any rotation in decoration.solid.shape().rotations { is_seen(decoration, rotation, view) }
+}
+
+spec fn is_seen(decoration: Decoration, rotation: [Arrival], view: [Picture]) -> Bool {
+  view.size == decoration.solid.shown_count <= rotation.size and every place, shown in view {
+    rotation[place].face < decoration.pictures.size
+      and shown.looks_like(decoration.picture(rotation[place]), decoration.solid.side_count)
+  }
+}
+
+pub fn Decoration.can_show(self, view: [Picture]) -> Bool {
+  require view.size == @solid.shown_count
+  claim result == is_possible(self, view)
+
+  rotations = @solid.shape().rotations
+  for at, rotation in rotations {
+    invariant every i in 0..at { not is_seen(self, rotations[i], view) }
+
+    if @shows(rotation, view) { return true }
+  }
+
+  false
+}
+
+fn Decoration.shows(self, rotation: Rotation, view: [Picture]) -> Bool {
+  require view.size == @solid.shown_count <= rotation.size
+  claim result == is_seen(self, rotation, view)
+
+  for place, shown in view {
+    if not shown.looks_like(@picture(rotation[place]), @solid.side_count) { return false }
+  }
+
+  true
+}
