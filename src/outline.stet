@@ -27,8 +27,7 @@ pub table color(symbol: Symbol) -> Str {
 // Returns the polygons that draw a picture on a face. One that's inside another is a hole. The
 // face's corners go counterclockwise, and it may be slanted, as it is in a view of a solid.
 pub fn on_face(picture: Picture, corners: [Point]) -> List<Polygon> {
-  from = corners[picture.base]
-  to = corners[(picture.base + 1) % corners.size]
+  (from, to) = ends(corners, picture.base)
   middle = center(corners)
 
   // Unless the face is slanted, both of these are as long as the radius of its inscribed circle.
@@ -44,6 +43,21 @@ pub fn on_face(picture: Picture, corners: [Point]) -> List<Polygon> {
 
 pub fn center(corners: [Point]) -> Point {
   vec2(corners.sum(p => p.x), corners.sum(p => p.y)).scale(1.0 / F64(corners.size))
+}
+
+// Returns the corners where a side starts and ends.
+pub fn ends(corners: [Point], side: Size) -> (Point, Point) {
+  (corners[side], corners[(side + 1) % corners.size])
+}
+
+// Returns the lowest and the highest coordinates.
+pub fn bounds(polygons: [Polygon]) -> (Point, Point) {
+  var low = polygons[0][0], high = low
+  for polygon in polygons {
+    for point in polygon { (low, high) = (low.min(point), high.max(point)) }
+  }
+
+  (low, high)
 }
 
 // Every outline fits in a circle of about this radius, with y pointing up.
