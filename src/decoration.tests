@@ -1,8 +1,8 @@
 fn upright(symbol: Symbol) -> Picture { Picture { symbol, base: 0, is_mirrored: false } }
 
-// The top, left and right faces come first. The boot is opposite the flag.
+// The top, left and right faces come first. The R is opposite the flag.
 fn cube_with(top: Symbol) -> Decoration {
-  symbols = [top, Symbol.flag, :arrow, :boot, :note, :heart]
+  symbols = [top, Symbol.flag, :arrow, :letter_r, :note, :heart]
   Decoration { solid: :cube, pictures: symbols.map(symbol => upright(symbol)) }
 }
 
@@ -33,8 +33,8 @@ test "three faces can be seen in any order that goes the same way around their c
 
 test "opposite faces are never seen together" {
   flag = upright(:flag).turned(each(0..4), 4)
-  boot = upright(:boot).turned(each(0..4), 4)
-  expect not cube_with(:ring).can_show([upright(:ring), flag, boot])
+  letter = upright(:letter_r).turned(each(0..4), 4)
+  expect not cube_with(:ring).can_show([upright(:ring), flag, letter])
 }
 
 test "each face gets a different symbol, and each family is used" (solid: Solid, seed: Int) {

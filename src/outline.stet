@@ -13,7 +13,7 @@ pub table color(symbol: Symbol) -> Str {
   :flag         => "#c2410c"
   :letter_f     => "#146c43"
   :letter_j     => "#9d174d"
-  :boot         => "#6b4423"
+  :letter_r     => "#6b4423"
   :note         => "#0e6b7a"
   :heart        => "#c81e3a"
   :bolt         => "#a16207"
@@ -98,10 +98,11 @@ fn upright(symbol: Symbol) -> List<Polygon> {
     :letter_j => [
       points([(22, 88), (58, 88)]) + arc(0, -32, 58, 0, -180) + arc(0, -32, 22, -180, 0),
     ]
-    :boot => [
-      points([(-64, 80), (4, 80), (0, -4), (52, -24)])
-        + arc(54, -48, 24, 90, -90)
-        + points([(-10, -72), (-24, -60), (-24, -76), (-66, -76), (-58, 0)]),
+    :letter_r => [
+      points([(-54, -84), (-54, 84)])
+        + arc(6, 32, 52, 90, -60)
+        + points([(64, -84), (24, -84), (-4, -20), (-20, -20), (-20, -84)]),
+      points([(-20, 12), (-20, 52)]) + arc(4, 32, 20, 90, -90),
     ]
     :note => [
       arc(-24, -56, 40, 0, -305) + points([(-1, 98), (16, 98), (76, 52), (76, 8), (16, 48)]),

@@ -16,7 +16,7 @@ pub table Symbol | family: Family | order: Order | is_handed: Bool | title: Str 
   flag           | :lopsided      | 1            | true            | "flag"
   letter_f       | :lopsided      | 1            | true            | "letter F"
   letter_j       | :lopsided      | 1            | true            | "letter J"
-  boot           | :lopsided      | 1            | true            | "boot"
+  letter_r       | :lopsided      | 1            | true            | "letter R"
   note           | :lopsided      | 1            | true            | "musical note"
   heart          | :symmetric     | 1            | false           | "heart"
   bolt           | :symmetric     | 2            | true            | "lightning bolt"
