@@ -1,0 +1,140 @@
+// A model of what a person with scissors would do. It reads a finished SVG, folds the pattern in
+// space, and holds it against the boxes. It uses none of the program's code.
+import vectors { Vec2, Vec3, vec2, vec3 }
+
+// A point on the page, with y pointing up.
+pub type Point = Vec2<F64>
+
+// The corners go counterclockwise. `ink` has the points of the symbol's outline.
+pub data Face { corners: List<Point>, ink: List<Point>, color: Text }
+
+pub fn between(text: Str, start: Str, end: Str) -> Text {
+  (_, some(rest)) = text.cut_text(start) else panic("{start} is missing")
+  rest.cut_text(end).0
+}
+
+pub fn group(svg: Str, id: Str) -> Text { between(svg, "<g id=\"{id}\">", "</g>") }
+
+pub fn attribute(element: Str, name: Str) -> Text { between(element, " {name}=\"", "\"") }
+
+pub fn read_points(text: Str) -> List<Point> {
+  numbers = text
+    .replace("M", " ")
+    .replace("Z", " ")
+    .replace(",", " ")
+    .words()
+    .map(word => { word.to_float() else panic("{word} isn't a number") })
+
+  List.filled_by(numbers.size / 2, i => vec2(numbers[2 * i], -numbers[2 * i + 1]))
+}
+
+pub fn read_faces(svg: Str, id: Str) -> List<Face> {
+  lines = group(svg, id).lines()
+  var faces = List<Face>()
+  for at, line in lines {
+    if not line.starts_with("<polygon") { continue }
+    var corners = read_points(attribute(line, "points"))
+    if (corners[1] - corners[0]).cross(corners[2] - corners[1]) < 0.0 { corners.reverse() }
+    symbol = lines[at + 1]
+    ink = read_points(attribute(symbol, "d"))
+    faces.push(Face { corners, ink, color: attribute(symbol, "fill") })
+  }
+
+  faces
+}
+
+pub fn is_near(a: Point, b: Point) -> Bool { (a - b).length_squared() < 0.04 }
+
+pub fn Face.corner(self, index: Int) -> Point { @corners[index % @corners.size] }
+
+// Returns the positions of the sides along which two faces touch on the page.
+pub fn Face.shared_side(self, other: Face) -> (Int, Int)? {
+  for i in 0..@corners.size {
+    for j in 0..@corners.size {
+      if is_near(@corner(i), other.corner(j + 1)) and is_near(@corner(i + 1), other.corner(j)) {
+        return (i, j)
+      }
+    }
+  }
+
+  none
+}
+
+// Whether the two have the same ink, if this face's first corner is laid on the other's `shift`.
+pub fn Face.matches(self, other: Face, shift: Int) -> Bool {
+  if @color != other.color or @ink.size != other.ink.size { return false }
+  (u, v) = (@corner(1) - @corner(0), @corner(2) - @corner(0))
+  origin = other.corner(shift)
+  moved = @ink.map(point => {
+    offset = point - @corner(0)
+    origin
+      + (other.corner(shift + 1) - origin).scale(offset.cross(v) / u.cross(v))
+      + (other.corner(shift + 2) - origin).scale(u.cross(offset) / u.cross(v))
+  })
+
+  moved.all(a => other.ink.any(b => is_near(a, b)))
+}
+
+// `space` has the corners of each face, after folding.
+pub data Folded { faces: List<Face>, space: List<List<Vec3<F64>>> }
+
+// Folds each face away from the reader, by the angle of the solid that has so many faces.
+pub fn fold(faces: [Face]) -> Folded {
+  cosine = if faces.size == 4 { -1.0 / 3.0 } else if faces.size == 6 { 0.0 } else { 1.0 / 3.0 }
+  var placed = Map<Int, List<Vec3<F64>>>(), waiting: List<Int> = [0]
+  placed[0] = faces[0].corners.map(point => Vec3.of(point, 0.0))
+  while waiting.pop() is some(parent) {
+    held = copy (placed.get(parent) else panic("it was placed"))
+    normal = (held[1] - held[0]).cross(held[2] - held[1]).normalize_or_zero()
+    for next, face in faces {
+      if placed.has(next) { continue }
+      (i, j) = faces[parent].shared_side(face) else continue
+      along = (held[(i + 1) % held.size] - held[i]).normalize_or_zero()
+      away = along.cross(normal).scale(cosine) - normal.scale((1.0 - cosine * cosine).sqrt())
+      hinge = (face.corner(j) - face.corner(j + 1)).normalize_or_zero()
+      placed[next] = face.corners.map(point => {
+        offset = point - face.corner(j + 1)
+        held[i] + along.scale(offset.dot(hinge)) + away.scale(offset.cross(hinge))
+      })
+
+      waiting.push(next)
+    }
+  }
+
+  space = List.filled_by(faces.size, at => copy (placed.get(at) else panic("a face is loose")))
+  Folded { faces, space }
+}
+
+// Returns the face and the side that meet this side once the pattern is folded.
+pub fn Folded.meeting(self, face: Int, side: Int) -> (Int, Int) {
+  count = @space[face].size
+  (from, to) = (@space[face][side % count], @space[face][(side + 1) % count])
+  for other, corners in @space {
+    for j in 0..count {
+      if (corners[j] - to).length() < 1.0 and (corners[(j + 1) % count] - from).length() < 1.0 {
+        return (other, j)
+      }
+    }
+  }
+
+  panic("the solid doesn't close")
+}
+
+// Tries the view's first face on each face of the solid, each way around.
+pub fn Folded.can_show(self, view: [Face]) -> Bool {
+  for face in 0..@faces.size {
+    for shift in 0..view[0].corners.size {
+      if @fits(view, face, shift) { return true }
+    }
+  }
+
+  false
+}
+
+fn Folded.fits(self, view: [Face], face: Int, shift: Int) -> Bool {
+  if not view[0].matches(@faces[face], shift) { return false }
+  if view.size == 1 { return true }
+  (i, j) = view[0].shared_side(view[1]) else panic("each face of a view touches the next")
+  (next, side) = @meeting(face, i + shift)
+  @fits(view[1..], next, (side - j).floor_mod(view[0].corners.size))
+}

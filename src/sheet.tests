@@ -1,0 +1,52 @@
+import ./paper
+import ./solid { Solid }
+
+fn check_by_folding(solid: Solid, seed: Int) {
+  question = Question(solid, seed)
+  sheet = draw(question)
+  folded = paper.fold(paper.read_faces(sheet, "pattern"))
+  possible = letters.filter(letter => folded.can_show(paper.read_faces(sheet, "choice-{letter}")))
+  expect possible == [letters[question.answer]]
+}
+
+test "folding the printed pattern gives the answer and no other box" (solid: Solid, seed: Int) {
+  check_by_folding(solid, seed)
+}
+
+test "that holds for the first hundred seeds of each solid" {
+  solid = each(Solid.all)
+  for seed in 0..100 { check_by_folding(solid, seed) }
+}
+
+// Two convex faces are apart if one of them has a side with all of the other on its right.
+fn is_beyond_a_side(a: paper.Face, b: paper.Face) -> Bool {
+  for i, from in a.corners {
+    along = (a.corner(i + 1) - from).normalize_or_zero()
+    if b.corners.all(point => along.cross(point - from) < 0.1) { return true }
+  }
+
+  false
+}
+
+test "no printed faces overlap, or leave the margins" (solid: Solid, seed: Int) {
+  sheet = draw(Question(solid, seed))
+  faces = paper.read_faces(sheet, "pattern")
+    + letters.flat_map(letter => paper.read_faces(sheet, "choice-{letter}"))
+  for at, a in faces {
+    expect faces[..at].all(b => is_beyond_a_side(a, b) or is_beyond_a_side(b, a))
+    expect a.corners.all(point => 30.0 < point.x < 810.0 and 100.0 < -point.y < 770.0)
+  }
+}
+
+// Leaves out each symbol, and the positions, which are all that should tell the boxes apart.
+fn styles(sheet: Str, letter: Str) -> List<Text> {
+  paper.group(sheet, "choice-{letter}")
+    .lines()
+    .filter(line => line.contains(" points="))
+    .map(line => line.replace(paper.attribute(line, "points"), ""))
+}
+
+test "the four boxes are drawn in the same style" (solid: Solid, seed: Int) {
+  sheet = draw(Question(solid, seed))
+  expect letters.all(letter => styles(sheet, letter) == styles(sheet, "A"))
+}
