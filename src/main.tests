@@ -1,5 +1,6 @@
 // These tests run the real main on a simulated machine.
 import server/scenarios { CommandResult, read_file, run_command }
+import ./paper
 
 fn with_tool(scene: fn()) { scenarios.run(main, autostart: false, scene) }
 
@@ -16,9 +17,29 @@ test "it prints a question, or saves it" with scenarios {
 test "by default it draws a new cube, whose sheet names the seed that repeats it" with scenarios {
   with_tool(() => {
     first = run_command("").stdout
-    (_, some(rest)) = first.cut_text(">cube, seed ") else panic("the sheet names its seed")
-    expect run_command("--seed {rest.cut('<').0}").stdout == first
+    seed = paper.between(first, ">cube, seed ", "<")
+    expect run_command("--seed {seed}").stdout == first
     expect run_command("").stdout != first
+  })
+}
+
+test "the key belongs to the question, even when the seed is random" with scenarios {
+  with_tool(() => {
+    printed = run_command("--key k.svg").stdout
+    seed = paper.between(printed, ">cube, seed ", "<").to_int() else panic("it names its seed")
+    expect printed == sheet.draw(Question(:cube, seed))
+    expect read_file("k.svg") == key.draw(Question(:cube, seed))
+  })
+}
+
+test "the key never replaces the question" with scenarios {
+  with_tool(() => {
+    expect run_command("--seed 1 -o q.svg -k ./q.svg") == CommandResult {
+      exit_code: 2,
+      stderr: "whichbox: --out and --key are one file, so the key wasn't saved\n",
+    }
+
+    expect read_file("q.svg") == sheet.draw(Question(:cube, 1))
   })
 }
 
@@ -31,8 +52,9 @@ test "a wrong option exits with 2, and prints no picture" with scenarios {
 }
 
 test "a file that can't be saved exits with 1" with scenarios {
+  arguments = each("-o nowhere/q.svg", "-o q.svg -k nowhere/q.svg")
   with_tool(() => {
-    expect run_command("-o nowhere/q.svg") == CommandResult {
+    expect run_command(arguments) == CommandResult {
       exit_code: 1,
       stderr: "whichbox: \"nowhere/q.svg\": no such file or folder\n",
     }

@@ -23,6 +23,19 @@ fn cell(tile: [GridPoint]) -> (Int, Int) {
   (tile.sum(point => point.0), tile.sum(point => point.1))
 }
 
+// Returns the cut edges in the order that a walk around the pattern's outline first meets them.
+pub fn Net.seams(self, solid: Solid) -> List<Size> {
+  shape = solid.shape()
+  var seams = List<Size>(), side = Side { face: 0, index: 0 }
+  while seams.size < @cuts.size {
+    edge = shape.edge_at(side)
+    if @cuts.has(edge) { seams.push_unique(edge) } else { side = shape.across(side) }
+    side.index = (side.index + 1) % solid.side_count
+  }
+
+  seams
+}
+
 pub fn random_net(solid: Solid, edit rng: Rng) -> Net {
   unfold(solid, random_cuts(solid, edit rng))
     else panic("cuts that reach every corner without a loop always unfold these solids")

@@ -59,6 +59,11 @@ test "in every net, faces touch along the folds and nowhere else" {
   }
 }
 
+test "a walk around any net meets every cut" {
+  solid = each(Solid.all)
+  for net in all_nets(solid) { expect net.seams(solid).sorted() == net.cuts }
+}
+
 test "tiles that overlap are refused, even if their corners are listed differently" {
   expect Net.of([], [[(0, 0), (1, 0), (0, 1)], [(1, 0), (0, 1), (0, 0)]]) is none
   expect Net.of([], [[(0, 0), (1, 0), (0, 1)], [(1, 0), (1, 1), (0, 1)]]) is not none

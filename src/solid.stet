@@ -66,6 +66,12 @@ pub fn Solid.shape(self) -> read Shape {
   }
 }
 
+// Returns the side that a rotation brings to where `spot` was.
+pub fn Solid.side_at(self, rotation: Rotation, spot: Side) -> Side {
+  arrival = rotation[spot.face]
+  Side { face: arrival.face, index: (spot.index + arrival.shift) % @side_count }
+}
+
 fn Shape.new(corners: [Corner], faces: [List<Int>]) -> Shape {
   Shape { corners, faces, edges: find_edges(faces), rotations: find_rotations(corners, faces) }
 }

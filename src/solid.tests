@@ -51,19 +51,14 @@ test "every side of every face can be rotated to the same spot" {
   }
 }
 
-fn arriving_side(solid: Solid, rotation: Rotation, spot: Side) -> Side {
-  arrival = rotation[spot.face]
-  Side { face: arrival.face, index: (spot.index + arrival.shift) % solid.side_count }
-}
-
 test "sides that meet still meet after a rotation" {
   solid = each(Solid.all)
   shape = solid.shape()
   for rotation in shape.rotations {
     expect rotation.size == shape.faces.size
     for edge in shape.edges {
-      expect shape.across(arriving_side(solid, rotation, edge.first))
-        == arriving_side(solid, rotation, edge.second)
+      expect shape.across(solid.side_at(rotation, edge.first))
+        == solid.side_at(rotation, edge.second)
     }
   }
 }

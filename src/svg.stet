@@ -28,6 +28,10 @@ pub fn shape(polygons: [Polygon], fill: Str) -> Html {
   "<path d=\"{path}\" fill=\"{fill}\" fill-rule=\"evenodd\"/>\n"
 }
 
+pub fn circle(at: Point, radius: F64, fill: Str) -> Html {
+  "<circle cx=\"{number(at.x)}\" cy=\"{number(at.y)}\" r=\"{radius}\" fill=\"{fill}\"/>\n"
+}
+
 pub data Pen { color: Str = ink, width: F64 = 2.0, dashes: Str = "none" }
 
 pub fn border(corners: [Point], pen: Pen) -> Html { line(corners + [corners[0]], pen) }
