@@ -1,5 +1,6 @@
 import ./paper { Face }
 import ./solid { Solid }
+import ./symbol { Symbol }
 
 data Label { number: Text, at: paper.Point }
 
@@ -35,18 +36,19 @@ test "two edges have the same number exactly when they meet" (solid: Solid, seed
   expect labels.all(label => labels.count(other => other.number == label.number) == 2)
 }
 
-// Returns the number of the edge where the faces with these two symbols meet, if it's cut.
-fn number_between(key: Str, a: Face, b: Face) -> Text? {
+// Returns the words for the edge where two faces meet on the folded pattern, if they do.
+fn meeting_edge(key: Str, a: Face, b: Face) -> Text? {
   faces = paper.read_faces(key, "pattern")
   folded = paper.fold(faces)
   at = faces.find_where(face => face.color == a.color) else panic("it's on the pattern")
   for side in 0..a.corners.size {
     if faces[folded.meeting(at, side).0].color == b.color {
-      return number_beside(read_labels(key, "pattern-labels"), faces[at], side)
+      number = number_beside(read_labels(key, "pattern-labels"), faces[at], side)
+      return if number is some(n) { "edge {n}" } else { "the fold" }
     }
   }
 
-  panic("the two faces don't meet")
+  none
 }
 
 fn check_box_labels(key: Str, box_id: Str, labels_id: Str) {
@@ -55,9 +57,10 @@ fn check_box_labels(key: Str, box_id: Str, labels_id: Str) {
   for at, a in view {
     for b in view[..at] {
       (_, side) = a.shared_side(b) else continue
-      spot = b.corner(side).mix(b.corner(side + 1), 0.2)
-      found = labels.first_where(label => (label.at - spot).length() < 6.0)
-      expect found.map(label => copy label.number) == number_between(key, a, b)
+      spots = [0.2, 0.8].map(along => b.corner(side).mix(b.corner(side + 1), along))
+      found = labels.first_where(label => spots.any(spot => (label.at - spot).length() < 6.0))
+      words = if found is some(label) { "edge {label.number}" } else { "the fold" }
+      expect meeting_edge(key, a, b) == words
     }
   }
 }
@@ -75,4 +78,126 @@ test "the key names the box that folds up, and numbers its edges" (solid: Solid,
   }
 
   check_box_labels(key, "choice-{answer}", "labels-{answer}")
+}
+
+fn symbol_name(face: Face) -> Text {
+  symbol = Symbol.all.first_where(symbol => outline.color(symbol) == face.color)
+    else panic("each symbol has its own color")
+  symbol.title
+}
+
+// Lists the corners the other way around, so that `matches` compares the face's mirror image.
+fn flipped(face: Face) -> Face {
+  Face {
+    ..face,
+    corners: List.filled_by(face.corners.size, i => face.corner(face.corners.size + 1 - i)),
+  }
+}
+
+// Whether the faces that are drawn counterclockwise really go clockwise around a corner.
+fn really_go_clockwise(key: Str, view: [Face]) -> Bool {
+  folded = paper.fold(paper.read_faces(key, "pattern"))
+  corners = view.map(shown => {
+    at = folded.faces.find_where(face => face.color == shown.color) else panic("it's there")
+    copy folded.space[at]
+  })
+
+  normals = corners.map(face => (face[1] - face[0]).cross(face[2] - face[1]))
+  corners[0].any(point => corners.all(face => face.any(other => (other - point).length() < 1.0)))
+    and normals[0].cross(normals[1]).dot(normals[2]) < 0.0
+}
+
+// Returns every sentence that would be true of a box, judging only by the ink on the key.
+fn true_sentences(key: Str, shown: [Face], mended: [Face]) -> List<Text> {
+  sides = shown[0].corners.size
+  turns: List<Str> = if sides == 3 {
+    ["a third of a turn counterclockwise", "a third of a turn clockwise"]
+  } else {
+    ["a quarter turn counterclockwise", "a half turn", "a quarter turn clockwise"]
+  }
+
+  var sentences: List<Text> = ["Folding can turn a picture, but never flips it"]
+  for at, face in shown {
+    subject = "The {symbol_name(face)}"
+    right = mended[at]
+    if face.color != right.color {
+      is_seen = mended.any(other => other.color == face.color)
+      ending = if is_seen { "" } else { ", and should be out of sight" }
+      sentences.push("{subject} has changed places with the {symbol_name(right)}{ending}")
+    } else if not face.matches(right, 0) {
+      for step in 0..sides {
+        if flipped(face).matches(right, step) {
+          sentences.push("{subject} is a mirror image of the one on the pattern")
+        }
+
+        if step > 0 and right.matches(face, step) {
+          sentences.push("{subject} is rotated {turns[step - 1]}")
+        }
+      }
+    }
+
+    for other in shown.filter(other => face.shared_side(other) is not none) {
+      pair = "{subject} and the {symbol_name(other)}"
+      if meeting_edge(key, face, other) is some(edge) {
+        if shown.size == 2 {
+          sentences.push("{pair} do meet, at {edge}, but not this way around")
+        }
+
+        if not face.matches(right, 0) {
+          sentences.push("See how it sits against {edge}, where it meets the {symbol_name(other)}")
+        }
+      } else if sides == 4 {
+        sentences.push("{pair} fold to opposite faces, so they can't be seen together")
+      } else {
+        sentences.push("{pair} don't share an edge once the pattern is folded")
+      }
+    }
+  }
+
+  if shown.size > 2 and really_go_clockwise(key, shown) {
+    names = shown.map(face => symbol_name(face))
+    list = "{names[..names.size - 1].join(", ")} and {names[names.size - 1]}"
+    sentences.push("The {list} should go clockwise around their corner, in that order")
+  }
+
+  sentences
+}
+
+fn check_explanations(solid: Solid, seed: Int) {
+  key = draw(Question(solid, seed))
+  folded = paper.fold(paper.read_faces(key, "pattern"))
+  for letter in letters {
+    shown = paper.read_faces(key, "choice-{letter}")
+    if folded.can_show(shown) { continue }
+    mended = paper.read_faces(key, "mended-{letter}")
+    expect folded.can_show(mended)
+    check_box_labels(key, "mended-{letter}", "labels-{letter}")
+
+    // Just the faces that differ are outlined.
+    outlines = paper.group(key, "flaw-{letter}")
+      .trim()
+      .lines()
+      .map(line => paper.read_points(paper.attribute(line, "points")))
+    for at, face in shown {
+      is_outlined = outlines.any(points => face.corners.all(corner => points.has(corner)))
+      expect is_outlined == not face.matches(mended[at], 0)
+    }
+
+    rows = paper.group(key, "explanation-{letter}").trim().lines()
+    expect rows.size <= 4  // A fifth would run into the next panel.
+    text = rows.map(row => paper.between(row, ">", "<")).join(" ").replace("&#39;", "'")
+    sentences = text.trim_suffix(".").split_text(". ").map(sentence => copy sentence)
+    allowed = true_sentences(key, shown, mended)
+    expect sentences.size == 2
+    expect sentences.filter(sentence => not allowed.has(sentence)) == []
+  }
+}
+
+test "all that the key says of a false box is true of its ink" (solid: Solid, seed: Int) {
+  check_explanations(solid, seed)
+}
+
+test "that holds for the first hundred seeds of each solid" {
+  solid = each(Solid.all)
+  for seed in 0..100 { check_explanations(solid, seed) }
 }
