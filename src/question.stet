@@ -54,10 +54,12 @@ fn true_choice(decoration: Decoration, others: [Choice], edit rng: Rng) -> Choic
   rotations = decoration.solid.shape().rotations
   for at in shuffled_positions(rotations.size, edit rng) {
     view = decoration.view(rotations[at])
-    if is_fresh(view, others) { return Choice { rotation: rotations[at], flaw: none, view } }
+    if is_fresh(decoration, view, others) {
+      return Choice { rotation: rotations[at], flaw: none, view }
+    }
   }
 
-  panic("each solid can show at least six sets of faces, and only three are taken")
+  panic("each solid can show at least six sets of faces, and at most four are taken")
 }
 
 // A flaw that symmetry hides, or that another rotation explains, is passed over.
@@ -67,10 +69,11 @@ fn false_choice(decoration: Decoration, kind: FlawKind, others: [Choice], edit r
   rotations = decoration.solid.shape().rotations
   var flaws = flaws_of_kind(decoration.solid, kind)
   for at in shuffled_positions(rotations.size, edit rng) {
+    if not is_fresh(decoration, decoration.view(rotations[at]), others) { continue }
     rng.shuffle(edit flaws)
     for flaw in flaws {
       view = flawed_view(decoration, rotations[at], flaw)
-      if is_fresh(view, others) and not decoration.can_show(view) {
+      if is_fresh(decoration, view, others) and not decoration.can_show(view) {
         return Choice { rotation: rotations[at], flaw, view }
       }
     }
@@ -85,12 +88,16 @@ fn shuffled_positions(count: Size, edit rng: Rng) -> List<Int> {
   positions
 }
 
-// No two choices show the same set of symbols. A pair that differed in one detail would hint that
-// one of the two is the answer.
-fn is_fresh(view: [Picture], others: [Choice]) -> Bool {
-  others.all(other => {
-    view.any(picture => other.view.all(seen => seen.symbol != picture.symbol))
+// No two choices show the same set of symbols, before or after their flaws. A pair that differed in
+// one detail would hint that one of the two is the answer.
+fn is_fresh(decoration: Decoration, view: [Picture], others: [Choice]) -> Bool {
+  not others.any(other => {
+    has_same_symbols(view, other.view) or has_same_symbols(view, decoration.view(other.rotation))
   })
+}
+
+fn has_same_symbols(a: [Picture], b: [Picture]) -> Bool {
+  a.all(picture => b.any(other => other.symbol == picture.symbol))
 }
 
 fn flaws_of_kind(solid: Solid, kind: FlawKind) -> List<Flaw> {

@@ -19,6 +19,17 @@ test "no two choices show the same symbols" (solid: Solid, seed: Int) {
   expect Set.of(shown).size == 4
 }
 
+test "no two choices are made from the same faces, even where a swap replaces one" {
+  solid = each(Solid.all)
+  for seed in 0..200 {
+    faces = Question(solid, seed).choices.map(choice => {
+      choice.rotation[..solid.shown_count].map(arrival => arrival.face).sorted()
+    })
+
+    expect Set.of(faces).size == 4
+  }
+}
+
 test "a seed always gives the same question" (solid: Solid, seed: Int) {
   a = Question(solid, seed)
   b = Question(solid, seed)
