@@ -13,7 +13,7 @@ data Camera { eye: Vec3<F64>, up: Vec3<F64> }
 table camera(solid: Solid) -> Camera {
   :tetrahedron => Camera { eye: vec3(-0.13, -0.19, 1.0), up: vec3(1.0, 1.0, 1.0) }
   :cube        => Camera { eye: vec3(0.92, 0.9, 1.1), up: vec3(0.0, 1.0, 0.0) }
-  :octahedron  => Camera { eye: vec3(0.12, 0.1, 1.0), up: vec3(0.0, 1.0, 0.0) }
+  :octahedron  => Camera { eye: vec3(0.08, 0.07, 1.0), up: vec3(0.0, 1.0, 0.0) }
 }
 
 // Each shown face has its own shade, as if it were lit from the upper left.
