@@ -16,3 +16,15 @@
 5. What the key says about a wrong box is true of the box that's drawn.
 6. The same seed and solid always give the same question, and the question sheet doesn't give the
    answer away.
+
+## Other rules
+- No symbol is used twice on a solid. Each solid has arrows, lopsided symbols and symmetric ones.
+- The pattern's own symbols may be backward, so a backward letter doesn't mark a box as false.
+- A cross or a pinwheel is never put on a triangle, nor a clover or a propeller on a square, since a
+  turn would move it too little to judge.
+- Each box is seen from a different corner (for a tetrahedron, a different edge), and no two show the
+  same set of symbols.
+- A swap may bring in a face that should be out of sight. On a tetrahedron it always does.
+- The key numbers only the edges that were cut. Folds are dashed, and have no number.
+- Existing files are replaced. The question is written first, and stays if the key can't be saved.
+- If `--out` and `--key` are the same file, it holds the question, and the exit code is 2.
