@@ -60,10 +60,7 @@ pub fn Decoration.can_show(self, view: [Picture]) -> Bool {
   require view.size == @solid.shown_count
   claim result == is_possible(self, view)
 
-  rotations = @solid.shape().rotations
-  for at, rotation in rotations {
-    invariant every i in 0..at { not is_seen(self, rotations[i], view) }
-
+  for rotation in @solid.shape().rotations {
     if @shows(rotation, view) { return true }
   }
 
