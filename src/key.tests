@@ -1,22 +1,15 @@
-import ./paper { Face }
+import ./paper { Face, Label }
 import ./solid { Solid }
 import ./symbol { Symbol }
 
-data Label { number: Text, at: paper.Point }
-
-fn read_labels(key: Str, id: Str) -> List<Label> {
-  paper.group(key, id).lines().filter(line => line.starts_with("<text")).map(line => {
-    point = paper.read_points("{paper.attribute(line, "x")},{paper.attribute(line, "y")}")[0]
-    Label { number: paper.between(line, ">", "<"), at: point }
-  })
-}
+fn read_labels(key: Str, id: Str) -> List<Label> { paper.read_labels(paper.group(key, id)) }
 
 // Returns the number that's printed beside the middle of a side of the pattern.
 fn number_beside(labels: [Label], face: Face, side: Int) -> Text? {
   middle = face.corner(side).mix(face.corner(side + 1), 0.5)
   near = labels.filter(label => (label.at - middle).length() < 25.0)
   expect near.size <= 1
-  near.first().map(label => copy label.number)
+  near.first().map(label => copy label.words)
 }
 
 test "two edges have the same number exactly when they meet" (solid: Solid, seed: Int) {
@@ -33,7 +26,7 @@ test "two edges have the same number exactly when they meet" (solid: Solid, seed
     }
   }
 
-  expect labels.all(label => labels.count(other => other.number == label.number) == 2)
+  expect labels.all(label => labels.count(other => other.words == label.words) == 2)
 }
 
 // Returns the words for the edge where two faces meet on the folded pattern, if they do.
@@ -59,7 +52,7 @@ fn check_box_labels(key: Str, box_id: Str, labels_id: Str) {
       (_, side) = a.shared_side(b) else continue
       spots = [0.2, 0.8].map(along => b.corner(side).mix(b.corner(side + 1), along))
       found = labels.first_where(label => spots.any(spot => (label.at - spot).length() < 6.0))
-      words = if found is some(label) { "edge {label.number}" } else { "the fold" }
+      words = if found is some(label) { "edge {label.words}" } else { "the fold" }
       expect meeting_edge(key, a, b) == words
     }
   }
@@ -183,9 +176,9 @@ fn check_explanations(solid: Solid, seed: Int) {
       expect is_outlined == not face.matches(mended[at], 0)
     }
 
-    rows = paper.group(key, "explanation-{letter}").trim().lines()
-    expect rows.size <= 4  // A fifth would run into the next panel.
-    text = rows.map(row => paper.between(row, ">", "<")).join(" ").replace("&#39;", "'")
+    // A fifth row would run into the next panel.
+    expect read_labels(key, "explanation-{letter}").size <= 4
+    text = paper.read_paragraph(key, "explanation-{letter}")
     sentences = text.trim_suffix(".").split_text(". ").map(sentence => copy sentence)
     allowed = true_sentences(key, shown, mended)
     expect sentences.size == 2

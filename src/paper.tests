@@ -43,6 +43,21 @@ pub fn read_faces(svg: Str, id: Str) -> List<Face> {
   faces
 }
 
+// A line of text, and the point that it's anchored at.
+pub data Label { words: Text, at: Point }
+
+// Reads all of the text in an SVG, or in a group of one.
+pub fn read_labels(svg: Str) -> List<Label> {
+  svg.lines().filter(line => line.starts_with("<text")).map(line => {
+    at = read_points("{attribute(line, "x")},{attribute(line, "y")}")[0]
+    Label { words: between(line, ">", "<").replace("&#39;", "'"), at }
+  })
+}
+
+pub fn read_paragraph(svg: Str, id: Str) -> Text {
+  read_labels(group(svg, id)).map(row => copy row.words).join(" ")
+}
+
 pub fn is_near(a: Point, b: Point) -> Bool { (a - b).length_squared() < 0.04 }
 
 pub fn Face.corner(self, index: Int) -> Point { @corners[index % @corners.size] }

@@ -2,6 +2,7 @@
 # Tries the built program, $PROGRAM, on real files. It runs in an empty folder.
 set -eu
 
+answers=
 for solid in tetrahedron cube octahedron; do
   for seed in 0 -9223372036854775808 9223372036854775807; do
     "$PROGRAM" --solid $solid --seed $seed > printed.svg
@@ -9,7 +10,11 @@ for solid in tetrahedron cube octahedron; do
     cmp printed.svg question.svg
     grep -q "$solid, seed $seed" question.svg
     grep -q "$solid, seed $seed" key.svg
+    answers=$answers$(sed -n 's/^<title>Key: the answer is \(.\).*/\1/p' key.svg)
   done
 done
+
+# Old sheets rely on these, as they do on src/seeds.tests.
+test "$answers" = CCADCDBAD
 
 "$PROGRAM" --help | grep -q usage
