@@ -1,6 +1,6 @@
 import ./paper { Face, Label }
+import ./portraits
 import ./solid { Solid }
-import ./symbol { Symbol }
 
 fn read_labels(key: Str, id: Str) -> List<Label> { paper.read_labels(paper.group(key, id)) }
 
@@ -73,11 +73,7 @@ test "the key names the box that folds up, and numbers its edges" (solid: Solid,
   check_box_labels(key, "choice-{answer}", "labels-{answer}")
 }
 
-fn symbol_name(face: Face) -> Text {
-  symbol = Symbol.all.first_where(symbol => outline.color(symbol) == face.color)
-    else panic("each symbol has its own color")
-  symbol.title
-}
+fn symbol_name(face: Face) -> Text { portraits.name_of(face.color) }
 
 // Lists the corners the other way around, so that `matches` compares the face's mirror image.
 fn flipped(face: Face) -> Face {

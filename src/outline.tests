@@ -1,4 +1,5 @@
 // These hold the table of symmetries against the ink that's really drawn.
+import ./portraits { Portrait, portraits }
 import ./solid { SideCount }
 
 // A regular face whose inscribed circle has radius 1.
@@ -82,4 +83,23 @@ test "a picture stands on its base, and isn't mirrored unless it says so" {
   expect tip.x > 0.5 and tip.y > 0.0
   expect on_face(flag.mirrored(), square)[0][3].x < -0.5
   expect on_face(flag.turned(1, 4), square)[0][3].y > 0.5
+}
+
+// Draws a symbol upright in text. Characters are tall, so this takes every other row of its ink.
+fn in_text(symbol: Symbol) -> Text {
+  square = points([(-1, -1), (1, -1), (1, 1), (-1, 1)])
+  grid = ink(on_face(Picture { symbol, base: 0, is_mirrored: false }, square))
+  var rows = List<Text>()
+  for row in reverse 1..15 {
+    dots = grid[64 * row + 2..64 * row + 30]
+    rows.push(dots.map(has_ink => if has_ink { "#" } else { "." }).join(""))
+  }
+
+  rows.join("\n")
+}
+
+test "each symbol is drawn as the portrait that has its name" {
+  symbol = each(Symbol.all)
+  expect portraits.filter(portrait => portrait.name == symbol.title)
+    == [Portrait { name: symbol.title, color: color(symbol), drawing: in_text(symbol) }]
 }
