@@ -73,6 +73,30 @@ test "the key names the box that folds up, and numbers its edges" (solid: Solid,
   check_box_labels(key, "choice-{answer}", "labels-{answer}")
 }
 
+// Whether two drawings are the same, except for their size and where they are on the page.
+fn is_same_drawing(a: [Face], b: [Face]) -> Bool {
+  if a.size != b.size { return false }
+  for at, face in a {
+    if not face.matches(b[at], 0) { return false }
+    for other, neighbor in a {
+      if face.shared_side(neighbor) != b[at].shared_side(b[other]) { return false }
+    }
+  }
+
+  true
+}
+
+test "the key has the same pattern and boxes as the question sheet" (solid: Solid, seed: Int) {
+  question = Question(solid, seed)
+  key = draw(question)
+  printed = sheet.draw(question)
+  for id in ["pattern", "choice-A", "choice-B", "choice-C", "choice-D"] {
+    expect is_same_drawing(paper.read_faces(key, id), paper.read_faces(printed, id))
+  }
+
+  paper.check_dashes(key)
+}
+
 fn symbol_name(face: Face) -> Text { portraits.name_of(face.color) }
 
 // Lists the corners the other way around, so that `matches` compares the face's mirror image.

@@ -62,6 +62,44 @@ pub fn is_near(a: Point, b: Point) -> Bool { (a - b).length_squared() < 0.04 }
 
 pub fn Face.corner(self, index: Int) -> Point { @corners[index % @corners.size] }
 
+// Returns the text that's printed just below a box, or none if there isn't any.
+pub fn caption_below(svg: Str, box: [Face]) -> Text? {
+  (low, high) = bounds(box)
+  near = read_labels(svg).filter(label => {
+    low.x < label.at.x < high.x and low.y - 50.0 < label.at.y < low.y
+  })
+
+  near.max_by(label => label.at.y).map(label => copy label.words)
+}
+
+// Returns the lower left and the upper right corners of a frame around these faces.
+pub fn bounds(faces: [Face]) -> (Point, Point) {
+  var low = faces[0].corners[0], high = low
+  for face in faces {
+    for corner in face.corners { (low, high) = (low.min(corner), high.max(corner)) }
+  }
+
+  (low, high)
+}
+
+// Every side of the pattern has a line along it, which is dashed just where two faces are joined.
+pub fn check_dashes(svg: Str) {
+  faces = read_faces(svg, "pattern")
+  lines = svg.lines().filter(line => line.starts_with("<polyline"))
+  for face in faces {
+    folds = faces.filter_map(other => face.shared_side(other)).map(sides => sides.0)
+    for side in 0..face.corners.size {
+      along = lines.filter(line => {
+        points = read_points(attribute(line, "points"))
+        [side, side + 1].all(end => points.any(point => is_near(point, face.corner(end))))
+      })
+
+      expect not along.is_empty()
+      expect along.all(line => (attribute(line, "stroke-dasharray") != "none") == folds.has(side))
+    }
+  }
+}
+
 // Returns the positions of the sides along which two faces touch on the page.
 pub fn Face.shared_side(self, other: Face) -> (Int, Int)? {
   for i in 0..@corners.size {

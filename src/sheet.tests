@@ -50,3 +50,28 @@ test "the four boxes are drawn in the same style" (solid: Solid, seed: Int) {
   sheet = draw(Question(solid, seed))
   expect letters.all(letter => styles(sheet, letter) == styles(sheet, "A"))
 }
+
+test "the pattern's folds are dashed, and its outline is solid" (solid: Solid, seed: Int) {
+  paper.check_dashes(draw(Question(solid, seed)))
+}
+
+test "each box has its own letter below it" (solid: Solid, seed: Int) {
+  sheet = draw(Question(solid, seed))
+  for letter in ["A", "B", "C", "D"] {
+    expect paper.caption_below(sheet, paper.read_faces(sheet, "choice-{letter}")) == letter
+  }
+}
+
+fn without_seed_pattern_or_symbols(solid: Solid, seed: Int) -> List<Text> {
+  sheet = draw(Question(solid, seed))
+  sheet
+    .replace(">{solid.name}, seed {seed}<", "><")
+    .replace(paper.group(sheet, "pattern"), "")
+    .lines()
+    .filter(line => not line.starts_with("<path"))
+    .map(line => copy line)
+}
+
+test "the rest of a sheet never changes, so it can't hint at the answer" (solid: Solid, seed: Int) {
+  expect without_seed_pattern_or_symbols(solid, seed) == without_seed_pattern_or_symbols(solid, 0)
+}
