@@ -47,6 +47,7 @@ fn meeting_edge(key: Str, a: Face, b: Face) -> Text? {
 fn check_box_labels(key: Str, box_id: Str, labels_id: Str) {
   view = paper.read_faces(key, box_id)
   labels = read_labels(key, labels_id)
+  var numbered_count = 0
   for at, a in view {
     for b in view[..at] {
       (_, side) = a.shared_side(b) else continue
@@ -54,15 +55,30 @@ fn check_box_labels(key: Str, box_id: Str, labels_id: Str) {
       found = labels.first_where(label => spots.any(spot => (label.at - spot).length() < 6.0))
       words = if found is some(label) { "edge {label.words}" } else { "the fold" }
       expect meeting_edge(key, a, b) == words
+      if found is not none { numbered_count += 1 }
     }
   }
+
+  expect labels.size == numbered_count
+}
+
+// Checks that a box has this heading just above it, and its explanation just below.
+fn check_panel(key: Str, letter: Str, heading: Str) {
+  (low, high) = paper.bounds(paper.read_faces(key, "choice-{letter}"))
+  column = paper.read_labels(key).filter(label => (label.at.x - low.x).abs() < 40.0)
+  above = column.filter(label => high.y < label.at.y < high.y + 40.0)
+  expect above.map(label => copy label.words) == ["{letter}: {heading}"]
+  below = column.filter(label => low.y - 100.0 < label.at.y < low.y)
+  expect below == read_labels(key, "explanation-{letter}")
 }
 
 test "the key names the box that folds up, and numbers its edges" (solid: Solid, seed: Int) {
   question = Question(solid, seed)
   key = draw(question)
   answer = paper.between(key, "the answer is ", "<")
-  expect key.contains(">{answer}: This one folds up<") and key.count("This one folds up") == 1
+  expect paper.read_labels(key)[0].words == "Key: the answer is {answer}"
+  expect key.count("This one folds up") == 1
+  check_panel(key, answer, "This one folds up")
   for drawing in [sheet.draw(question), key] {
     folded = paper.fold(paper.read_faces(drawing, "pattern"))
     for letter in letters {
@@ -120,6 +136,25 @@ fn really_go_clockwise(key: Str, view: [Face]) -> Bool {
     and normals[0].cross(normals[1]).dot(normals[2]) < 0.0
 }
 
+// `change` is in the first sentence of the explanation, and one of the `clues` is in the second.
+table Mistake | heading: Str    | change: Str      | clues: List<Str> {
+  swapped     | "Swapped faces" | "changed places" | ["meet, at", "opposite", "share", "go clockwise"]
+  turned      | "Turned face"   | "is rotated"     | ["See how it sits"]
+  mirrored    | "Mirrored face" | "mirror image"   | ["never flips"]
+}
+
+// Judges by the ink what's wrong with a face, if anything. A turned arrow is also a mirror image of
+// the right one, but it counts as turned.
+fn mistake_in(face: Face, right: Face) -> Mistake? {
+  if face.color != right.color { return :swapped }
+  if face.matches(right, 0) { return none }
+  for step in 1..face.corners.size {
+    if face.matches(right, step) { return :turned }
+  }
+
+  :mirrored
+}
+
 // Returns every sentence that would be true of a box, judging only by the ink on the key.
 fn true_sentences(key: Str, shown: [Face], mended: [Face]) -> List<Text> {
   sides = shown[0].corners.size
@@ -139,7 +174,7 @@ fn true_sentences(key: Str, shown: [Face], mended: [Face]) -> List<Text> {
       sentences.push("{subject} has changed places with the {symbol_name(right)}{ending}")
     } else if not face.matches(right, 0) {
       for step in 0..sides {
-        if flipped(face).matches(right, step) {
+        if mistake_in(face, right) == :mirrored and flipped(face).matches(right, step) {
           sentences.push("{subject} is a mirror image of the one on the pattern")
         }
 
@@ -185,6 +220,14 @@ fn check_explanations(solid: Solid, seed: Int) {
     mended = paper.read_faces(key, "mended-{letter}")
     expect folded.can_show(mended)
     check_box_labels(key, "mended-{letter}", "labels-{letter}")
+    expect paper.caption_below(key, shown) == "as shown"
+    expect paper.caption_below(key, mended) == "as it really folds"
+
+    // The box has one flaw, which its heading names.
+    mistakes =
+      List.filled_by(shown.size, at => at).filter_map(at => mistake_in(shown[at], mended[at]))
+    expect mistakes.size == 1 or mistakes == [Mistake.swapped, :swapped]
+    check_panel(key, letter, mistakes[0].heading)
 
     // Just the faces that differ are outlined.
     outlines = paper.group(key, "flaw-{letter}")
@@ -202,6 +245,8 @@ fn check_explanations(solid: Solid, seed: Int) {
     sentences = text.trim_suffix(".").split_text(". ").map(sentence => copy sentence)
     allowed = true_sentences(key, shown, mended)
     expect sentences.size == 2
+    expect sentences[0].contains(mistakes[0].change)
+    expect mistakes[0].clues.any(clue => sentences[1].contains(clue))
     expect sentences.filter(sentence => not allowed.has(sentence)) == []
   }
 }
