@@ -1,5 +1,6 @@
 // A solid with a picture on each face, and the views of it that are possible.
 import random { Rng }
+import ./geometry { is_rotation }
 import ./solid { Arrival, Rotation, Solid }
 import ./symbol { Family, Picture, Symbol }
 
@@ -35,6 +36,11 @@ pub fn decorate(solid: Solid, edit rng: Rng) -> Decoration {
 
 // Returns a face's picture as it stands at the place where a rotation brings it.
 pub fn Decoration.picture(self, arrival: Arrival) -> Picture {
+  // It still stands on the same side of its face, wherever that side has gone.
+  spec printed = @pictures[arrival.face]
+  claim result.symbol == printed.symbol and result.is_mirrored == printed.is_mirrored
+  claim (result.base + arrival.shift) % @solid.side_count == printed.base % @solid.side_count
+
   @pictures[arrival.face].turned(-arrival.shift, @solid.side_count)
 }
 
@@ -46,7 +52,9 @@ pub fn Decoration.view(self, rotation: Rotation) -> View {
 
 // Whether the solid can be held so that it looks like this view.
 pub spec fn is_possible(decoration: Decoration, view: [Picture]) -> Bool {
-  any rotation in decoration.solid.shape().rotations { is_seen(decoration, rotation, view) }
+  any rotation: Rotation {
+    is_rotation(decoration.solid, rotation) and is_seen(decoration, rotation, view)
+  }
 }
 
 spec fn is_seen(decoration: Decoration, rotation: [Arrival], view: [Picture]) -> Bool {
@@ -60,6 +68,13 @@ pub fn Decoration.can_show(self, view: [Picture]) -> Bool {
   require view.size == @solid.shown_count
   claim result == is_possible(self, view)
 
+  prove every rotation: Rotation {
+    @solid.shape().rotations.has(rotation) == is_rotation(@solid, rotation)
+  } by {
+    geometry.rotations_are_exact(@solid, rotation)
+  }
+
+  proof geometry.only_rotations_are_listed(@solid)
   for rotation in @solid.shape().rotations {
     if @shows(rotation, view) { return true }
   }

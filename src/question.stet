@@ -1,6 +1,7 @@
 // Makes a question: a pattern, one true view of the folded solid, and three false ones.
 import random { Rng }
 import ./decoration { Decoration, View, decorate, is_possible }
+import ./geometry
 import ./net { Net, random_net }
 import ./solid { Rotation, Solid }
 import ./symbol { Picture }
@@ -51,6 +52,7 @@ pub fn Question.new(solid: Solid, seed: Int) -> Question {
 fn true_choice(decoration: Decoration, others: [Choice], edit rng: Rng) -> Choice {
   claim result.flaw is none and is_possible(decoration, result.view)
 
+  proof geometry.only_rotations_are_listed(decoration.solid)
   rotations = decoration.solid.shape().rotations
   for at in shuffled_positions(rotations.size, edit rng) {
     view = decoration.view(rotations[at])
