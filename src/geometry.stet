@@ -25,8 +25,6 @@ pub spec fn meet(solid: Solid, a: Side, b: Side) -> Bool {
 pub proof fn edges_are_exact(solid: Solid, a: Side, b: Side) {
   claim meet(solid, a, b) == any edge in solid.shape().edges {
     (edge.first == a and edge.second == b) or (edge.first == b and edge.second == a)
-  } by {
-    cases solid
   }
 }
 
@@ -71,7 +69,7 @@ pub proof fn only_rotations_are_listed(solid: Solid) {
 
 proof fn every_start_is_listed(solid: Solid, start: Arrival) {
   require start.face < solid.shape().faces.size, start.shift < solid.side_count
-  claim any rotation in solid.shape().rotations { rotation.get(0) == start } by { cases solid }
+  claim any rotation in solid.shape().rotations { rotation.get(0) == start }
 }
 
 // Each place but the first is next to an earlier one, and what's there settles what's beside it.
@@ -101,9 +99,7 @@ proof fn first_place_settles_all(solid: Solid, a: Rotation, b: Rotation, place: 
 
 proof fn meets_an_earlier_face(solid: Solid, face: Size) {
   require 0 < face < solid.shape().faces.size
-  claim any edge in solid.shape().edges { edge.first.face < face and edge.second.face == face } by {
-    cases solid
-  }
+  claim any edge in solid.shape().edges { edge.first.face < face and edge.second.face == face }
 }
 
 proof fn neighbor_is_settled(
@@ -118,7 +114,7 @@ proof fn neighbor_is_settled(
   require a.shift < solid.side_count, b.shift < solid.side_count, j < solid.side_count
   require joins(solid, known.face, i + known.shift, a.face, j + a.shift)
   require joins(solid, known.face, i + known.shift, b.face, j + b.shift)
-  claim a == b by { cases solid }
+  claim a == b
 }
 
 // In space, a rotation neither stretches the solid nor mirrors it. The build tries each of them.

@@ -65,8 +65,8 @@ test "a walk around any net meets every cut" {
 }
 
 test "tiles that overlap are refused, even if their corners are listed differently" {
-  expect Net.of([], [[(0, 0), (1, 0), (0, 1)], [(1, 0), (0, 1), (0, 0)]]) is none
-  expect Net.of([], [[(0, 0), (1, 0), (0, 1)], [(1, 0), (1, 1), (0, 1)]]) is not none
+  expect has_overlap([[(0, 0), (1, 0), (0, 1)], [(1, 0), (0, 1), (0, 0)]])
+  expect not has_overlap([[(0, 0), (1, 0), (0, 1)], [(1, 0), (1, 1), (0, 1)]])
 }
 
 test "seeds reach every outline" {

@@ -24,6 +24,7 @@ pub type Question {
   pub readonly answer: Size,
 }
   claim @choices.size == 4 and @answer < 4
+  claim @net.solid == @decoration.solid
   // The answer can be folded from the pattern, and no other choice can.
   claim every at, choice in @choices { is_possible(@decoration, choice.view) == (at == @answer) }
   claim every at, choice in @choices { (choice.flaw is none) == (at == @answer) }
