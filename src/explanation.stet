@@ -73,7 +73,7 @@ fn edge_name(question: Question, a: Picture, b: Picture) -> Text? {
   for index in 0..solid.side_count {
     side = Side { face, index }
     if pictures[solid.shape().across(side).face].symbol != b.symbol { continue }
-    seam = question.net.seams(solid).find(solid.shape().edge_at(side)) else return "the fold"
+    seam = question.net.seams().find(solid.shape().edge_at(side)) else return "the fold"
     return "edge {seam + 1}"
   }
 

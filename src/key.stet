@@ -45,7 +45,7 @@ pub fn draw(question: Question) -> Text {
 fn pattern_labels(question: Question, faces: [Polygon]) -> Html {
   solid = question.decoration.solid
   var parts = List<Html>()
-  for seam, at in question.net.seams(solid) {
+  for seam, at in question.net.seams() {
     edge = solid.shape().edges[at]
     pen = Pen { color: seam_colors[seam], width: 4.0 }
     for side in [edge.first, edge.second] {
@@ -121,7 +121,7 @@ fn panel_text(letter: Str, title: Str, text: Str, color: Str, corner: Point) -> 
 fn box_labels(id: Str, question: Question, choice: Choice, faces: [Polygon]) -> Html {
   solid = question.decoration.solid
   shape = solid.shape()
-  seams = question.net.seams(solid)
+  seams = question.net.seams()
   middle = outline.center(faces.map(face => outline.center(face)))
   var parts = List<Html>()
   for edge in shape.edges {

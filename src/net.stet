@@ -103,15 +103,20 @@ fn cell(tile: [GridPoint]) -> (Int, Int) {
 }
 
 // Returns the cut edges in the order that a walk around the pattern's outline first meets them.
-pub fn Net.seams(self, solid: Solid) -> List<Size> {
-  shape = solid.shape()
+pub fn Net.seams(self) -> List<Size> {
+  // The key numbers edges by their positions here, so each cut gets one number, and no fold does.
+  claim result.all_distinct(edge => edge)
+  claim every edge: Size { result.has(edge) == @cuts.has(edge) }
+
+  shape = @solid.shape()
   var seams = List<Size>(), side = Side { face: 0, index: 0 }
   while seams.size < @cuts.size {
     edge = shape.edge_at(side)
     if @cuts.has(edge) { seams.push_unique(edge) } else { side = shape.across(side) }
-    side.index = (side.index + 1) % solid.side_count
+    side.index = (side.index + 1) % @solid.side_count
   }
 
+  proof pigeonhole(seams, edge => edge, @cuts)
   seams
 }
 

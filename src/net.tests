@@ -61,7 +61,7 @@ test "in every net, faces touch along the folds and nowhere else" {
 
 test "a walk around any net meets every cut" {
   solid = each(Solid.all)
-  for net in all_nets(solid) { expect net.seams(solid).sorted() == net.cuts }
+  for net in all_nets(solid) { expect net.seams().sorted() == net.cuts }
 }
 
 test "tiles that overlap are refused, even if their corners are listed differently" {
