@@ -1,9 +1,9 @@
 // Makes a question: a pattern, one true view of the folded solid, and three false ones.
 import random { Rng }
 import ./decoration { Decoration, View, decorate, is_possible }
-import ./geometry
+import ./geometry { is_rotation }
 import ./net { Net, random_net }
-import ./solid { Rotation, Solid }
+import ./solid { Arrival, Rotation, Solid }
 import ./symbol { Picture }
 
 // A flaw is at a place that can be seen, but the `other` place of a swap may be out of sight. A
@@ -28,6 +28,54 @@ pub type Question {
   // The answer can be folded from the pattern, and no other choice can.
   claim every at, choice in @choices { is_possible(@decoration, choice.view) == (at == @answer) }
   claim every at, choice in @choices { (choice.flaw is none) == (at == @answer) }
+  // Each box differs from a true view of the solid by its flaw, and by nothing else.
+  claim every choice in @choices { is_as_reported(@decoration, choice) }
+
+pub spec fn is_as_reported(decoration: Decoration, choice: Choice) -> Bool {
+  is_rotation(decoration.solid, choice.rotation)
+    and choice.view.size == decoration.solid.shown_count
+    and (if choice.flaw is some(flaw) { is_in_sight(decoration.solid, flaw) })
+    and every place, shown in choice.view {
+      belongs_at(decoration, choice.rotation, choice.flaw, place, shown)
+    }
+}
+
+// A flaw has to be at a place that can be seen, and has to do something there.
+spec fn is_in_sight(solid: Solid, flaw: Flaw) -> Bool {
+  match flaw {
+    :swapped(place, other) => place < solid.shown_count and place < other < solid.shape().faces.size
+    :mirrored(place) => place < solid.shown_count
+    :turned(place, steps) => place < solid.shown_count and 0 < steps < solid.side_count
+  }
+}
+
+// Whether this is the picture that the rotation and the flaw leave at a place.
+spec fn belongs_at(
+  decoration: Decoration,
+  rotation: [Arrival],
+  flaw: Flaw?,
+  place: Int,
+  shown: Picture,
+) -> Bool {
+  source = match flaw {
+    some(:swapped(a, b)) if place == a => b
+    some(:swapped(a, b)) if place == b => a
+    else => place
+  }
+
+  right = true_picture(decoration, rotation, source) else return false
+  is_flipped = flaw is some(:mirrored(at)) and at == place
+  turn = if flaw is some(:turned(at, steps)) and at == place { steps } else { 0 }
+  shown.symbol == right.symbol
+    and (shown.is_mirrored != right.is_mirrored) == is_flipped
+    and shown.base == (right.base + turn) % decoration.solid.side_count
+}
+
+// The picture that a rotation really brings to a place.
+pub spec fn true_picture(decoration: Decoration, rotation: [Arrival], place: Int) -> Picture? {
+  arrival = try rotation.get(place)
+  if arrival.face < decoration.pictures.size { decoration.picture(arrival) } else { none }
+}
 
 type FlawKind = swapped | mirrored | turned
 
@@ -52,6 +100,7 @@ pub fn Question.new(solid: Solid, seed: Int) -> Question {
 
 fn true_choice(decoration: Decoration, others: [Choice], edit rng: Rng) -> Choice {
   claim result.flaw is none and is_possible(decoration, result.view)
+  claim is_as_reported(decoration, result)
 
   proof geometry.only_rotations_are_listed(decoration.solid)
   rotations = decoration.solid.shape().rotations
@@ -68,7 +117,9 @@ fn true_choice(decoration: Decoration, others: [Choice], edit rng: Rng) -> Choic
 // A flaw that symmetry hides, or that another rotation explains, is passed over.
 fn false_choice(decoration: Decoration, kind: FlawKind, others: [Choice], edit rng: Rng) -> Choice {
   claim result.flaw is not none and not is_possible(decoration, result.view)
+  claim is_as_reported(decoration, result)
 
+  proof geometry.only_rotations_are_listed(decoration.solid)
   rotations = decoration.solid.shape().rotations
   var flaws = flaws_of_kind(decoration.solid, kind)
   for at in shuffled_positions(rotations.size, edit rng) {
@@ -104,6 +155,8 @@ fn has_same_symbols(a: [Picture], b: [Picture]) -> Bool {
 }
 
 fn flaws_of_kind(solid: Solid, kind: FlawKind) -> List<Flaw> {
+  claim every flaw in result { is_in_sight(solid, flaw) }
+
   var flaws = List<Flaw>()
   for place in 0..solid.shown_count {
     match kind {
@@ -119,6 +172,11 @@ fn flaws_of_kind(solid: Solid, kind: FlawKind) -> List<Flaw> {
 }
 
 fn flawed_view(decoration: Decoration, rotation: Rotation, flaw: Flaw) -> View {
+  proved require rotation.size == decoration.solid.shape().faces.size,
+    is_in_sight(decoration.solid, flaw)
+  claim result.size == decoration.solid.shown_count
+  claim every place, shown in result { belongs_at(decoration, rotation, flaw, place, shown) }
+
   var pictures = rotation.map(arrival => decoration.picture(arrival))
   match flaw {
     :swapped(place, other) => pictures.swap(place, other)
