@@ -20,8 +20,12 @@ table symbol_count(solid: Solid, family: Family) -> Size {
 // No symbol is used twice, so that the key can name a face by its symbol. Some are printed in
 // mirror image, so that a backward letter doesn't give a false view away.
 pub fn decorate(solid: Solid, edit rng: Rng) -> Decoration {
+  claim result.solid == solid and result.pictures.size == solid.shape().faces.size
+
   var pictures = List<Picture>()
-  for family in Family.all {
+  for at, family in Family.all {
+    invariant pictures.size == Family.all[..at].sum(done => symbol_count(solid, done))
+
     symbols =
       Symbol.all.filter(symbol => symbol.family == family and symbol.suits(solid.side_count))
     for symbol in rng.sample(symbols, symbol_count(solid, family)) {

@@ -1,5 +1,6 @@
 // Says what's wrong with a false view, and how to see that from the pattern.
-import ./question { Choice, Flaw, Question }
+import ./decoration { Decoration, is_possible }
+import ./question { Choice, Flaw, Question, is_as_reported, true_picture }
 import ./solid { Side, SideCount }
 import ./symbol { Picture }
 
@@ -7,6 +8,19 @@ import ./symbol { Picture }
 pub data Explanation { title: Text, text: Text, places: List<Size> }
 
 pub fn explain(question: Question, choice: Choice, flaw: Flaw) -> Explanation {
+  proved require question.choices.has(choice), choice.flaw == flaw
+
+  // A face is called wrong exactly when it looks different from the true view's, and one does.
+  claim every place: Size {
+    result.places.has(place) == looks_wrong(question.decoration, choice, place)
+  }
+
+  claim not result.places.is_empty()
+  claim every place in result.places {
+    is_title_true(question.decoration, choice, place, result.title)
+  }
+
+  proof just_the_flaw_looks_wrong(question.decoration, choice, flaw)
   solid = question.decoration.solid
   view = choice.view
   match flaw {
@@ -23,6 +37,7 @@ pub fn explain(question: Question, choice: Choice, flaw: Flaw) -> Explanation {
       Explanation { title: "Turned face", text: "{change} {clue}", places: [place] }
     }
     :swapped(place, other) => {
+      proof swap_is_a_swap(question.decoration, choice, place, other)
       displaced = question.decoration.picture(choice.rotation[place])
       is_hidden = other >= view.size
       ending = if is_hidden { ", and should be out of sight" } else { "" }
@@ -30,6 +45,66 @@ pub fn explain(question: Question, choice: Choice, flaw: Flaw) -> Explanation {
       places: List<Size> = if is_hidden { [place] } else { [place, other] }
       Explanation { title: "Swapped faces", text: "{change} {swap_clue(question, view)}", places }
     }
+  }
+}
+
+spec fn looks_wrong(decoration: Decoration, choice: Choice, place: Int) -> Bool {
+  shown = choice.view.get(place) else return false
+  right = true_picture(decoration, choice.rotation, place) else return true
+  not shown.looks_like(right, decoration.solid.side_count)
+}
+
+// Whether the title says what has happened to the picture at this place.
+spec fn is_title_true(decoration: Decoration, choice: Choice, place: Int, title: Str) -> Bool {
+  shown = choice.view.get(place) else return false
+  right = true_picture(decoration, choice.rotation, place) else return false
+  if title == "Mirrored face" { return shown == right.mirrored() }
+  if title == "Turned face" {
+    return shown.symbol == right.symbol and shown.is_mirrored == right.is_mirrored
+  }
+
+  title == "Swapped faces" and any other in 0..choice.rotation.size {
+    other != place and true_picture(decoration, choice.rotation, other) == shown
+  }
+}
+
+spec fn is_part_of(flaw: Flaw, place: Int) -> Bool {
+  match flaw {
+    :swapped(at, other) => place == at or place == other
+    :mirrored(at) | :turned(at, _) => place == at
+  }
+}
+
+// Some face has to look wrong, or the box could be folded. A swap that shows at one end shows at
+// both.
+proof fn just_the_flaw_looks_wrong(decoration: Decoration, choice: Choice, flaw: Flaw) {
+  require is_as_reported(decoration, choice),
+    choice.flaw == flaw,
+    not is_possible(decoration, choice.view)
+  claim every place in 0..choice.view.size {
+    looks_wrong(decoration, choice, place) == is_part_of(flaw, place)
+  }
+
+  prove every place in 0..choice.view.size {
+    if looks_wrong(decoration, choice, place) { is_part_of(flaw, place) }
+  }
+
+  prove any place in 0..choice.view.size { looks_wrong(decoration, choice, place) }
+
+  if flaw is :swapped(a, b) and b < choice.view.size {
+    prove true_picture(decoration, choice.rotation, a) == choice.view[b]
+    prove true_picture(decoration, choice.rotation, b) == choice.view[a]
+  }
+}
+
+proof fn swap_is_a_swap(decoration: Decoration, choice: Choice, a: Size, b: Size) {
+  require is_as_reported(decoration, choice), choice.flaw == :swapped(a, b)
+  require decoration.pictures.size == choice.rotation.size
+  claim is_title_true(decoration, choice, a, "Swapped faces")
+  claim if b < choice.view.size { is_title_true(decoration, choice, b, "Swapped faces") }
+
+  prove if b < choice.view.size {
+    true_picture(decoration, choice.rotation, a) == choice.view[b]
   }
 }
 

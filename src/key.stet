@@ -86,6 +86,8 @@ fn wrong_panel(
   flaw: Flaw,
   corner: Point,
 ) -> List<Html> {
+  proved require question.choices.has(choice), choice.flaw == flaw
+
   solid = question.decoration.solid
   explanation = explain(question, choice, flaw)
   shown = box_drawing.lay_out(solid, corner + left_box, box_size)

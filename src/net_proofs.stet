@@ -86,8 +86,6 @@ proof fn folds_pair_sides(solid: Solid, cuts: [Size]) {
         if is_fold(solid, cuts, a, b) and is_fold(solid, cuts, a, c) { b == c }
       }
     }
-  } by {
-    cases solid
   }
 }
 

@@ -24,7 +24,8 @@ pub type Question {
   pub readonly answer: Size,
 }
   claim @choices.size == 4 and @answer < 4
-  claim @net.solid == @decoration.solid
+  // The pattern is of the same solid as the boxes, and has a picture on each face.
+  claim @net.solid == @decoration.solid and @decoration.pictures.size == @net.tiles.size
   // The answer can be folded from the pattern, and no other choice can.
   claim every at, choice in @choices { is_possible(@decoration, choice.view) == (at == @answer) }
   claim every at, choice in @choices { (choice.flaw is none) == (at == @answer) }
@@ -80,6 +81,8 @@ pub spec fn true_picture(decoration: Decoration, rotation: [Arrival], place: Int
 type FlawKind = swapped | mirrored | turned
 
 pub fn Question.new(solid: Solid, seed: Int) -> Question {
+  claim result.decoration.solid == solid and result.seed == seed
+
   // Each solid has its own stream, or one seed would tend to give them all the same answer.
   var rng = random.stream(seed, Int(solid))
   net = random_net(solid, edit rng)
