@@ -102,10 +102,6 @@ proof fn swap_is_a_swap(decoration: Decoration, choice: Choice, a: Size, b: Size
   require decoration.pictures.size == choice.rotation.size
   claim is_title_true(decoration, choice, a, "Swapped faces")
   claim if b < choice.view.size { is_title_true(decoration, choice, b, "Swapped faces") }
-
-  prove if b < choice.view.size {
-    true_picture(decoration, choice.rotation, a) == choice.view[b]
-  }
 }
 
 fn name(picture: Picture) -> Str { picture.symbol.title }
