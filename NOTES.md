@@ -14,8 +14,8 @@
 3. The pattern is one piece, has every face once, and never overlaps itself.
 4. Two edges have the same number in the key exactly when they meet as the pattern is folded.
 5. What the key says about a wrong box is true of the box that's drawn.
-6. The same seed and solid always give the same question, in later versions too, so that a key can be
-   made for an old sheet. The question sheet doesn't give the answer away.
+6. The same seed and solid always give the same question, in later versions too, so that a key can
+   be made for an old sheet. The question sheet doesn't give the answer away.
 
 ## Other rules
 - No symbol is used twice on a solid. Each solid has arrows, lopsided symbols and symmetric ones.

@@ -35,8 +35,8 @@ table of each symbol's symmetry, and they say nothing about a run that gives up.
   mirroring or turn that's recorded for it, and by nothing else.
 - The faces that an explanation blames are exactly those that look different from that true view.
   There's at least one, and the heading says what happened to them. Its sentences are only tested.
-- Each face of the pattern is a square or a triangle of one grid, printed side up, and has a picture.
-  The two sides of every fold lie together.
+- Each face of the pattern is a square or a triangle of one grid, printed side up, and has a
+  picture. The two sides of every fold lie together.
 - The list that the key numbers its edges from has each cut edge once, and no fold.
 - A turn counts as no change exactly when it's a multiple of the symbol's listed symmetry, and
   mirroring counts as a change only for a symbol that's listed as handed.
@@ -49,13 +49,14 @@ table of each symbol's symmetry, and they say nothing about a run that gives up.
 **Only tested**
 - That the tables of corners make regular solids, and that the listed symmetries match the drawn
   symbols. Every face and every pair of pictures is tried.
-- That each symbol looks like its name. src/portraits.txt draws each under its name, to check by eye.
+- That each symbol looks like its name. src/portraits.txt draws each under its name, to check by
+  eye.
 - That a run never gives up. Every set of cuts is tried, but only some seeds are for the boxes.
 - That a question has one flaw of each kind, and no symbol twice.
-- That a seed gives what it always has. src/seeds.tests pins the faces, symbols and edge numbers that
-  are drawn for 105 seeds of each solid.
-- That the answer is spread over the four letters, and that only the seed, the pattern and the boxes'
-  symbols change from one question sheet of a solid to the next.
+- That a seed gives what it always has. src/seeds.tests pins the faces, symbols and edge numbers
+  that are drawn for 105 seeds of each solid.
+- That the answer is spread over the four letters, and that only the seed, the pattern and the
+  boxes' symbols change from one question sheet of a solid to the next.
 - All that's drawn or written: the pattern and its dashes, the boxes and their letters, the edge
   numbers, headings, captions and explanations, and that the key shows the sheet's own boxes. For
   these, a model in src/paper.tests reads the finished SVG, folds the pattern in space, and holds it
