@@ -27,4 +27,5 @@
 - A swap may bring in a face that should be out of sight. On a tetrahedron it always does.
 - The key numbers only the edges that were cut. Folds are dashed, and have no number.
 - Existing files are replaced. The question is written first, and stays if the key can't be saved.
-- If `--out` and `--key` are the same file, it holds the question, and the exit code is 2.
+- If `--key` leads to where the question went, whether it was saved or printed, the key isn't
+  written, and the exit code is 2.

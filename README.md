@@ -21,7 +21,8 @@ Build it with `stet release -o out/whichbox`, and then:
 | `-o`, `--out FILE` | Saves the question, instead of printing it |
 | `-k`, `--key FILE` | Saves the answer key |
 
-It exits with 1 if it can't write a sheet, and with 2 for a wrong option.
+It exits with 1 if it can't write a sheet, and with 2 for a wrong option, such as a `--key` that's
+the question's own file.
 
 ## How it's checked
 The proofs are about a question before it's drawn. They judge whether two pictures look alike by a

@@ -24,12 +24,20 @@ const random_seed_count = 1_000_000_000
 type SameFile {}
 
 fn write_sheets(question: Question, options: Options) {
+  // A save makes a new file. So a stream that's redirected to the old one can only be recognized
+  // before it, and a name that doesn't exist yet only after it. If the key's path is bad, the
+  // second look reports that, once the question is safe.
+  was_one_file = is_one_file(options) catch _ { false }
   io.save_or_print(options.out?.path(), add => add(sheet.draw(question)))
   key_file = options.key else return
-
-  // Two names can only be compared once the file exists, so this has to follow the first save.
-  if options.out is some(out) and io.is_same_file(out.path(), key_file.path()) { fail SameFile {} }
+  if was_one_file or is_one_file(options) { fail SameFile {} }
   io.save_or_print(key_file.path(), add => add(key.draw(question)))
+}
+
+// Whether the key would go to the same place as the question.
+fn is_one_file(options: Options) -> Bool {
+  key_file = options.key else return false
+  io.is_same_file(options.out?.path() else "/dev/stdout", key_file.path())
 }
 
 fn main() -> u8 {
@@ -37,7 +45,7 @@ fn main() -> u8 {
   question = Question(options.solid, options.seed else Random.below(random_seed_count))
   write_sheets(question, options) catch e {
     return match e {
-      SameFile(_) => io.report(2, "whichbox: --out and --key are one file, so the key wasn't saved")
+      SameFile(_) => io.report(2, "whichbox: --key is the question's file, so the key wasn't saved")
       io.Error(reason) => io.report(1, "whichbox: {reason}")
     }
   }

@@ -36,7 +36,7 @@ test "the key never replaces the question" with scenarios {
   with_tool(() => {
     expect run_command("--seed 1 -o q.svg -k ./q.svg") == CommandResult {
       exit_code: 2,
-      stderr: "whichbox: --out and --key are one file, so the key wasn't saved\n",
+      stderr: "whichbox: --key is the question's file, so the key wasn't saved\n",
     }
 
     expect read_file("q.svg") == sheet.draw(Question(:cube, 1))

@@ -18,3 +18,10 @@ done
 test "$answers" = CCADCDBAD
 
 "$PROGRAM" --help | grep -q usage
+
+# The question is still saved if the key's path can't even be looked at.
+ln -s loop loop
+code=0
+"$PROGRAM" --seed 1 --out question.svg --key loop 2> errors || code=$?
+test $code = 1
+grep -q "cube, seed 1<" question.svg
