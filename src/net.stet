@@ -31,7 +31,7 @@ pub type Net {
   claim every face in 0..@tiles.size { is_attached(@solid, @cuts, face) }
   // No two faces lie in the same cell of the grid.
   claim every i in 0..@tiles.size {
-    every j in 0..i { cell(@tiles[i]) != cell(@tiles[j]) }
+    every j in 0..i { not covers(@tiles[i], @tiles[j]) }
   }
 
 // Each side is one step along the grid, and the next side turns left from it.
@@ -96,10 +96,9 @@ spec fn tears_no_fold(solid: Solid, cuts: [Size], piece: [Int]) -> Bool {
   }
 }
 
-// A tile fills one cell of the grid, so two tiles overlap just when they have the same center.
-// This is that center, times the number of corners.
-fn cell(tile: [GridPoint]) -> (Int, Int) {
-  (tile.sum(point => point.0), tile.sum(point => point.1))
+// A tile fills one cell of the grid, so two tiles overlap just when they have the same corners.
+spec fn covers(a: [GridPoint], b: [GridPoint]) -> Bool {
+  every point in b { a.has(point) }
 }
 
 // Returns the cut edges in the order that a walk around the pattern's outline first meets them.
@@ -213,12 +212,12 @@ fn hinges_on(solid: Solid, cuts: [Size], face: Size, tile: Tile, way_back: Size?
 
 fn has_overlap(tiles: [Tile]) -> Bool {
   claim result == any i in 0..tiles.size {
-    any j in 0..i { cell(tiles[i]) == cell(tiles[j]) }
+    any j in 0..i { covers(tiles[i], tiles[j]) }
   }
 
   for i in 0..tiles.size {
     for j in 0..i {
-      if cell(tiles[i]) == cell(tiles[j]) { return true }
+      if tiles[j].all(point => tiles[i].has(point)) { return true }
     }
   }
 

@@ -12,7 +12,7 @@ fn all_nets(solid: Solid) -> List<Net> {
 // Describes a net's outline in a way that doesn't change when it's moved, turned or flipped: the
 // squared distances from each tile to all of the others.
 fn outline_key(solid: Solid, net: Net) -> List<List<Int>> {
-  centers = net.tiles.map(tile => cell(tile))
+  centers = net.tiles.map(tile => (tile.sum(point => point.0), tile.sum(point => point.1)))
   centers
     .map(a => {
       centers
