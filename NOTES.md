@@ -5,6 +5,15 @@
   Each question has one of each, so that questions are about equally hard.
 - How much of a solid should a choice show? A cube shows three faces and an octahedron four. A
   tetrahedron shows two, since three at once are too squashed to read.
+- Should a tetrahedron's swapped box be one that no turn explains? About three in five, such as
+  seed 1's D, also look like a true view with one face turned. The box is still false, but a
+  candidate who says "turned" is right too, and the key only says "swapped". Ruling those out would
+  change what old seeds give.
+- Does it matter that comparing the four boxes hints at the answer? A program that never saw the
+  pattern guessed 36% of cubes and octahedrons and 41% of tetrahedrons, mostly because a symbol
+  that's mirrored in one box stands out. Evening that out would also change what old seeds give.
+- May the question sheet show its seed? It does, so that a key can be made later, but a candidate
+  who has this program can make one too.
 
 ## Rules that must always hold
 1. Exactly one of the four boxes can be folded from the pattern, however the solid is held, and it's
