@@ -1,19 +1,12 @@
 # Notes
 
 ## Open questions about the spec
-- Does every question need all three kinds of flaw? The spec says "swapped, mirrored or turned".
-  Each question has one of each, so that questions are about equally hard.
-- How much of a solid should a choice show? A cube shows three faces and an octahedron four. A
-  tetrahedron shows two, since three at once are too squashed to read.
-- Should a tetrahedron's swapped box be one that no turn explains? About three in five, such as
-  seed 1's D, also look like a true view with one face turned. The box is still false, but a
-  candidate who says "turned" is right too, and the key only says "swapped". Ruling those out would
-  change what old seeds give.
-- Does it matter that comparing the four boxes hints at the answer? A program that never saw the
-  pattern guessed 36% of cubes and octahedrons and 41% of tetrahedrons, mostly because a symbol
-  that's mirrored in one box stands out. Evening that out would also change what old seeds give.
-- May the question sheet show its seed? It does, so that a key can be made later, but a candidate
-  who has this program can make one too.
+- Is it all right that hard questions vary less than standard ones? The ticket's rules leave few
+  sets of four boxes, and in most of them the boxes alone point to the answer. Only the sets that
+  give no hint are used. So every hard octahedron has the same outline, and its boxes show the same
+  four symbols in different orders, and a hard cube's boxes lean on symbols that look the same when
+  they're turned. Allowing other outlines would let a candidate guess at least half of those
+  questions without the pattern. It's best decided before hard seeds are handed out.
 
 ## Rules that must always hold
 1. Exactly one of the four boxes can be folded from the pattern, however the solid is held, and it's
@@ -23,18 +16,35 @@
 3. The pattern is one piece, has every face once, and never overlaps itself.
 4. Two edges have the same number in the key exactly when they meet as the pattern is folded.
 5. What the key says about a wrong box is true of the box that's drawn.
-6. The same seed and solid always give the same question, in later versions too, so that a key can
-   be made for an old sheet. The question sheet doesn't give the answer away.
+6. The same seed, solid and level always give the same question, in later versions too, so that a
+   key can be made for an old sheet. The question sheet doesn't give the answer away.
+7. No box of a hard question can be ruled out on paper. Its faces can all be matched at once with
+   the pattern's, by turning them, so that two that touch in the box touch by their fold if one
+   joins them, and otherwise each by a cut edge.
+8. A paper, its key and its list agree on every question, and the paper's file holds no answer, even
+   in its source.
+9. A command from before levels and papers gives the same sheets, byte for byte.
 
 ## Other rules
 - No symbol is used twice on a solid. Each solid has arrows, lopsided symbols and symmetric ones.
 - The pattern's own symbols may be backward, so a backward letter doesn't mark a box as false.
 - A cross or a pinwheel is never put on a triangle, nor a clover or a propeller on a square, since a
   turn would move it too little to judge.
-- Each box is seen from a different corner (for a tetrahedron, a different edge), and no two show the
-  same set of symbols.
-- A swap may bring in a face that should be out of sight. On a tetrahedron it always does.
+- A box shows three faces of a cube, four of an octahedron and two of a tetrahedron.
+- A standard question has one flaw of each kind. Each of its boxes is seen from a different corner
+  (for a tetrahedron, a different edge), and no two show the same set of symbols.
+- A swap may bring in a face that should be out of sight. On a tetrahedron it always does. A swapped
+  box may also look like a true view with one face turned, and the key gives just one of the two.
+- A hard question's boxes all have the same number of touching pairs that no fold joins, and at
+  least one. Each false one has one swap or one turn, no cube shows opposite faces, and no two boxes
+  are the same, however they're held.
+- Comparing a hard question's boxes with each other gives no hint of its answer, and nor does the
+  same seed's standard answer.
+- For each false box of a hard question, the key names a numbered edge of the true view beside it.
+  The two faces that the false box has there can't meet in the way that it shows.
 - The key numbers only the edges that were cut. Folds are dashed, and have no number.
-- Existing files are replaced. The question is written first, and stays if the key can't be saved.
-- If `--key` leads to where the question went, whether it was saved or printed, the key isn't
-  written, and the exit code is 2.
+- A paper and its key show each question's own sheet, made smaller, with its solid, seed and level.
+- Existing files are replaced. The question or paper is written first, and stays if the key can't be
+  saved.
+- If `--key` leads to where the question or paper went, whether it was saved or printed, the key
+  isn't written, and the exit code is 2.
