@@ -48,6 +48,12 @@ pub fn Decoration.picture(self, arrival: Arrival) -> Picture {
   @pictures[arrival.face].turned(-arrival.shift, @solid.side_count)
 }
 
+// Returns the face that has this picture's symbol.
+pub fn Decoration.face_with(self, picture: Picture) -> Size {
+  @pictures.find_where(printed => printed.symbol == picture.symbol)
+    else panic("a view only has the pattern's symbols")
+}
+
 pub fn Decoration.view(self, rotation: Rotation) -> View {
   claim is_seen(self, rotation, result)
 
@@ -61,7 +67,7 @@ pub spec fn is_possible(decoration: Decoration, view: [Picture]) -> Bool {
   }
 }
 
-spec fn is_seen(decoration: Decoration, rotation: [Arrival], view: [Picture]) -> Bool {
+pub spec fn is_seen(decoration: Decoration, rotation: [Arrival], view: [Picture]) -> Bool {
   view.size == decoration.solid.shown_count <= rotation.size and every place, shown in view {
     rotation[place].face < decoration.pictures.size
       and shown.looks_like(decoration.picture(rotation[place]), decoration.solid.side_count)
@@ -86,7 +92,7 @@ pub fn Decoration.can_show(self, view: [Picture]) -> Bool {
   false
 }
 
-fn Decoration.shows(self, rotation: Rotation, view: [Picture]) -> Bool {
+pub fn Decoration.shows(self, rotation: Rotation, view: [Picture]) -> Bool {
   require view.size == @solid.shown_count <= rotation.size
   claim result == is_seen(self, rotation, view)
 

@@ -139,8 +139,7 @@ fn swap_clue(question: Question, view: [Picture]) -> Text {
 fn edge_name(question: Question, a: Picture, b: Picture) -> Text? {
   solid = question.decoration.solid
   pictures = question.decoration.pictures
-  face = pictures.find_where(picture => picture.symbol == a.symbol)
-    else panic("a view only has the pattern's symbols")
+  face = question.decoration.face_with(a)
   for index in 0..solid.side_count {
     side = Side { face, index }
     if pictures[solid.shape().across(side).face].symbol != b.symbol { continue }

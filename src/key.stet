@@ -127,7 +127,7 @@ fn box_labels(id: Str, question: Question, choice: Choice, faces: [Polygon]) -> 
   middle = outline.center(faces.map(face => outline.center(face)))
   var parts = List<Html>()
   for edge in shape.edges {
-    if edge.first.face >= faces.size or edge.second.face >= faces.size { continue }
+    if not solid.shows_edge(edge) { continue }
     seam = seams.find(shape.edge_at(solid.side_at(choice.rotation, edge.first))) else continue
 
     // There's most room toward the outer end, away from the symbols and the other edges.

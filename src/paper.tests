@@ -191,3 +191,51 @@ fn Folded.fits(self, view: [Face], face: Int, shift: Int) -> Bool {
   (next, side) = @meeting(face, i + shift)
   @fits(view[1..], next, (side - j).floor_mod(view[0].corners.size))
 }
+
+// Returns the positions of each two faces that touch in a view.
+pub fn touching_pairs(view: [Face]) -> List<(Int, Int)> {
+  var pairs = List<(Int, Int)>()
+  for a in 0..view.size {
+    for b in 0..a {
+      if view[a].shared_side(view[b]) is not none { pairs.push((a, b)) }
+    }
+  }
+
+  pairs
+}
+
+// Returns the position of the pattern's face that has the same symbol.
+pub fn find_face(pattern: [Face], shown: Face) -> Int {
+  pattern.find_where(face => face.color == shown.color) else panic("it's on the pattern")
+}
+
+// Counts the pairs of faces that touch in a view, but not on the flat pattern.
+pub fn count_unjoined(pattern: [Face], view: [Face]) -> Int {
+  touching_pairs(view).count(((a, b)) => {
+    pattern[find_face(pattern, view[a])].shared_side(pattern[find_face(pattern, view[b])]) is none
+  })
+}
+
+// What a person can check without folding. It tries every way to lay the view's faces on the
+// pattern's. `shifts` says how the first few have been turned.
+pub fn passes_on_paper(pattern: [Face], view: [Face], shifts: [Int] = []) -> Bool {
+  sides = view[0].corners.size
+  if view.get(shifts.size) is some(next) {
+    return List.filled_by(sides, shift => shift).any(shift => {
+      next.matches(pattern[find_face(pattern, next)], shift)
+        and passes_on_paper(pattern, view, shifts + [shift])
+    })
+  }
+
+  touching_pairs(view).all(((a, b)) => {
+    (i, j) = view[a].shared_side(view[b]) else panic("they touch")
+    (first, second) = (pattern[find_face(pattern, view[a])], pattern[find_face(pattern, view[b])])
+    used = ((i + shifts[a]) % sides, (j + shifts[b]) % sides)
+    if first.shared_side(second) is some(fold) { return fold == used }
+    is_on_outline(pattern, first, used.0) and is_on_outline(pattern, second, used.1)
+  })
+}
+
+fn is_on_outline(pattern: [Face], face: Face, side: Int) -> Bool {
+  not pattern.any(other => face.shared_side(other) is some((i, _)) and i == side)
+}

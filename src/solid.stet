@@ -66,6 +66,11 @@ pub fn Solid.shape(self) -> read Shape {
   }
 }
 
+// Whether a view shows the faces on both sides of this edge.
+pub fn Solid.shows_edge(self, edge: Edge) -> Bool {
+  edge.first.face < @shown_count and edge.second.face < @shown_count
+}
+
 // Returns the side that a rotation brings to where `spot` was.
 pub fn Solid.side_at(self, rotation: Rotation, spot: Side) -> Side {
   arrival = rotation[spot.face]
@@ -91,6 +96,14 @@ pub fn Shape.across(self, side: Side) -> Side {
 pub fn Shape.edge_at(self, side: Side) -> Size {
   @edges.find_where(edge => edge.first == side or edge.second == side)
     else panic("every side lies along an edge")
+}
+
+// Returns the position in `edges` of the edge that two faces share, or none if they don't meet.
+pub fn Shape.edge_between(self, a: Size, b: Size) -> Size? {
+  @edges.find_where(edge => {
+    (edge.first.face == a and edge.second.face == b)
+      or (edge.first.face == b and edge.second.face == a)
+  })
 }
 
 // Two sides meet if they join the same corners, which they do in opposite directions.
