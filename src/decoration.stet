@@ -38,6 +38,19 @@ pub fn decorate(solid: Solid, edit rng: Rng) -> Decoration {
   Decoration { solid, pictures }
 }
 
+// Moves and turns the pictures at random, but in such a way that this view of them is true.
+pub fn Decoration.rearranged_to_show(self, view: [Picture], edit rng: Rng) -> Decoration {
+  var hidden = @pictures.filter(picture => not view.any(shown => shown.symbol == picture.symbol))
+  rng.shuffle(edit hidden)
+  for edit picture in hidden { picture.base = rng.below(@solid.side_count) }
+
+  // A pattern's faces are drawn in order, so its source would give away a view of the first few.
+  held = Decoration { solid: @solid, pictures: view + hidden }
+  rotations = @solid.shape().rotations
+  pictures = rotations[rng.below(rotations.size)].map(arrival => held.picture(arrival))
+  Decoration { solid: @solid, pictures }
+}
+
 // Returns a face's picture as it stands at the place where a rotation brings it.
 pub fn Decoration.picture(self, arrival: Arrival) -> Picture {
   // It still stands on the same side of its face, wherever that side has gone.

@@ -126,6 +126,24 @@ pub fn random_net(solid: Solid, edit rng: Rng) -> Net {
     else panic("cuts that reach every corner without a loop always unfold these solids")
 }
 
+// Returns a net for each set of cuts that unfolds the solid.
+pub fn every_net(solid: Solid) -> [Net] { nets_by_solid[Int(solid)] }
+
+const nets_by_solid = Solid.all.map(solid => find_nets(solid))
+
+fn find_nets(solid: Solid) -> List<Net> {
+  edges = List.filled_by(solid.shape().edges.size, edge => Size(edge))
+  var nets = List<Net>()
+  for chosen in 0..(1 << edges.size) {
+    // To reach every corner without a loop takes one cut fewer than there are corners.
+    if u64(chosen).count_ones() != solid.shape().corners.size - 1 { continue }
+    cuts = edges.filter(edge => ((chosen >> edge) & 1) == 1)
+    if unfold(solid, cuts) is some(net) { nets.push(net) }
+  }
+
+  nets
+}
+
 // The cuts have to reach every corner for the solid to lie flat, and a loop would cut a piece off.
 fn random_cuts(solid: Solid, edit rng: Rng) -> List<Size> {
   shape = solid.shape()

@@ -38,6 +38,11 @@ test count_nets {
   :octahedron  => (384, 11)
 }
 
+test "the list of nets misses no set of cuts that unfolds" {
+  solid = each(Solid.all)
+  expect every_net(solid).map(net => copy net.cuts) == all_nets(solid).map(net => copy net.cuts)
+}
+
 fn flat_ends(net: Net, side: Side) -> (GridPoint, GridPoint) {
   tile = net.tiles[side.face]
   (tile[side.index], tile[(side.index + 1) % tile.size])

@@ -7,32 +7,35 @@ import ./symbol { Picture }
 // Whether the view's faces can all be matched at once with the pattern's, so that each two that
 // touch in the box could touch like that, for all that the flat pattern shows.
 pub fn passes(decoration: Decoration, net: Net, view: [Picture]) -> Bool {
-  matchings(decoration, view).any(matching => {
-    net.solid.shape().edges.all(edge => {
-      not net.solid.shows_edge(edge)
-        or may_touch(
-          net,
-          net.solid.side_at(matching, edge.first),
-          net.solid.side_at(matching, edge.second),
-        )
-    })
-  })
+  var matching = List<Arrival>()
+  complete(decoration, net, view, edit matching)
 }
 
-// Returns every way to turn the pattern's faces, one by one, so that they look like the view's. A
-// symmetric symbol has several. Each is like the start of a rotation, but needn't hold together.
-pub fn matchings(decoration: Decoration, view: [Picture]) -> List<Rotation> {
-  sides = decoration.solid.side_count
-  var found: List<Rotation> = [[]]
-  for shown in view {
-    face = decoration.face_with(shown)
-    arrivals = List
-      .filled_by(sides, shift => Arrival { face, shift })
-      .filter(arrival => shown.looks_like(decoration.picture(arrival), sides))
-    found = found.flat_map(start => arrivals.map(arrival => start + [arrival]))
+// A matching says how the pattern's face has been turned to look like each of the view's. It's like
+// the start of a rotation, but needn't hold together. A symmetric symbol has several turns to try.
+fn complete(decoration: Decoration, net: Net, view: [Picture], edit matching: Rotation) -> Bool {
+  shown = view.get(matching.size) else return fits_together(net, matching)
+  face = decoration.face_with(shown)
+  for shift in 0..net.solid.side_count {
+    arrival = Arrival { face, shift }
+    if not shown.looks_like(decoration.picture(arrival), net.solid.side_count) { continue }
+    matching.push(arrival)
+    if complete(decoration, net, view, edit matching) { return true }
+    _ = matching.pop()
   }
 
-  found
+  false
+}
+
+fn fits_together(net: Net, matching: Rotation) -> Bool {
+  solid = net.solid
+  for edge in solid.shape().edges {
+    if not solid.shows_edge(edge) { continue }
+    (a, b) = (solid.side_at(matching, edge.first), solid.side_at(matching, edge.second))
+    if not may_touch(net, a, b) { return false }
+  }
+
+  true
 }
 
 // Faces that a fold joins have to touch by that fold. Any others have to touch by cut edges.

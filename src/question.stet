@@ -1,8 +1,11 @@
 // Makes a question: a pattern, one true view of the folded solid, and three false ones.
+part hard
+
 import random { Rng }
 import ./decoration { Decoration, View, decorate, is_possible }
 import ./geometry { is_rotation }
-import ./net { Net, random_net }
+import ./net { Net, every_net, random_net }
+import ./on_paper
 import ./solid { Arrival, Rotation, Solid }
 import ./symbol { Picture }
 
@@ -16,8 +19,12 @@ pub type Flaw =
 // `view` shows the solid after the rotation, with the flaw if there is one.
 pub data Choice { rotation: Rotation, flaw: Flaw?, view: View }
 
+// A standard question's false boxes can often be ruled out on paper. A hard one's never can.
+pub type Level = standard | hard
+
 pub type Question {
   pub readonly seed: Int,
+  pub readonly level: Level,
   pub readonly decoration: Decoration,
   pub readonly net: Net,
   pub readonly choices: List<Choice>,
@@ -31,6 +38,7 @@ pub type Question {
   claim every at, choice in @choices { (choice.flaw is none) == (at == @answer) }
   // Each box differs from a true view of the solid by its flaw, and by nothing else.
   claim every choice in @choices { is_as_reported(@decoration, choice) }
+  claim if @level is :hard { is_hard(@decoration, @net, @choices) }
 
 pub spec fn is_as_reported(decoration: Decoration, choice: Choice) -> Bool {
   is_rotation(decoration.solid, choice.rotation)
@@ -80,8 +88,17 @@ pub spec fn true_picture(decoration: Decoration, rotation: [Arrival], place: Int
 
 type FlawKind = swapped | mirrored | turned
 
-pub fn Question.new(solid: Solid, seed: Int) -> Question {
-  claim result.decoration.solid == solid and result.seed == seed
+pub fn Question.new(solid: Solid, seed: Int, level: Level = :standard) -> Question {
+  claim result.decoration.solid == solid and result.seed == seed and result.level == level
+
+  match level {
+    :standard => standard_question(solid, seed)
+    :hard => hard_question(solid, seed)
+  }
+}
+
+fn standard_question(solid: Solid, seed: Int) -> Question {
+  claim result.decoration.solid == solid and result.seed == seed and result.level == :standard
 
   // Each solid has its own stream, or one seed would tend to give them all the same answer.
   var rng = random.stream(seed, Int(solid))
@@ -98,7 +115,7 @@ pub fn Question.new(solid: Solid, seed: Int) -> Question {
   right = true_choice(decoration, choices, edit rng)
   answer = rng.below(4)
   choices.insert(answer, right)
-  Question { seed, decoration, net, choices, answer }
+  Question { seed, level: :standard, decoration, net, choices, answer }
 }
 
 fn true_choice(decoration: Decoration, others: [Choice], edit rng: Rng) -> Choice {

@@ -1,0 +1,121 @@
+import ./paper { Face }
+import ./sheet { letters }
+
+// Whether one drawn box would look like another if it were turned about the middle of the view.
+fn is_same_ink(a: [Face], b: [Face]) -> Bool {
+  List.filled_by(a.size, start => start).any(start => {
+    List.filled_by(a.size, at => at).all(at => {
+      (face, other) = (a[at], b[(at + start) % b.size])
+      (i, _) = face.shared_side(a[(at + 1) % a.size]) else panic("each face touches the next")
+      (j, _) = other.shared_side(b[(at + start + 1) % b.size]) else panic("there too")
+      face.matches(other, (j - i).floor_mod(face.corners.size))
+    })
+  })
+}
+
+// Whether two of a box's faces have no corner in common once the pattern is folded.
+fn has_opposite_faces(folded: paper.Folded, box: [Face]) -> Bool {
+  faces = box.map(shown => copy folded.space[paper.find_face(folded.faces, shown)])
+  faces.any(a => faces.any(b => a.all(p => b.all(q => (p - q).length() > 1.0))))
+}
+
+fn check_by_ink(solid: Solid, seed: Int) {
+  question = Question(solid, seed, :hard)
+  drawing = sheet.draw(question)
+  pattern = paper.read_faces(drawing, "pattern")
+  folded = paper.fold(pattern)
+  boxes = letters.map(letter => paper.read_faces(drawing, "choice-{letter}"))
+  unjoined = paper.count_unjoined(pattern, boxes[0])
+  expect unjoined >= 1
+  for at, box in boxes {
+    expect paper.passes_on_paper(pattern, box)
+    expect paper.count_unjoined(pattern, box) == unjoined
+    expect folded.can_show(box) == (at == question.answer)
+    expect solid != :cube or not has_opposite_faces(folded, box)
+    expect boxes.count(other => is_same_ink(box, other)) == 1
+    expect question.choices[at].flaw is not some(:mirrored(_))
+  }
+}
+
+test "any seed gives four different boxes that pass on paper, of which one folds up" (
+  solid: Solid,
+  seed: Int,
+) {
+  set_time_limit(120s)
+  check_by_ink(solid, seed)
+}
+
+test "that holds for the first hundred seeds of each solid" {
+  set_time_limit(120s)
+  solid = each(Solid.all)
+  for seed in 0..100 { check_by_ink(solid, seed) }
+}
+
+test "a question isn't hard if it repeats a box, held another way" {
+  question = Question(each(Solid.all), 1, :hard)
+  expect is_hard(question.decoration, question.net, question.choices)
+  var choices = copy question.choices
+  choices[1].view = choices[0].view[1..] + choices[0].view[..1]
+  expect not is_hard(question.decoration, question.net, choices)
+}
+
+// What a candidate could notice about one box by comparing it with each of the four: the symbols
+// that they share, and the most faces that can be made to agree.
+fn likeness(question: Question, box: [Picture]) -> List<(Int, Int)> {
+  sides = question.decoration.solid.side_count
+  places = List.filled_by(box.size, place => place)
+  question.choices
+    .map(other => {
+      shared = box.count(picture => other.view.any(shown => shown.symbol == picture.symbol))
+      agreeing = places.map(start => {
+        places.count(at => box[at].looks_like(other.view[(at + start) % box.size], sides))
+      })
+
+      (shared, agreeing.max() else panic("a box has faces"))
+    })
+    .sorted()
+}
+
+// Learns from the first half of the questions which kinds of box tend to be the answer, and then
+// guesses the rest. It never sees a pattern.
+fn percent_guessed(questions: [Question]) -> Int {
+  var seen = Map<Text, Int>(), right = Map<Text, Int>(), guessed = 0
+  half = questions.size / 2
+  for number, question in questions {
+    all_kinds = question.choices.map(choice => "{likeness(question, choice.view)}")
+    kinds = all_kinds.map(kind => "{kind} among {all_kinds.sorted()}")
+    if number < half {
+      for kind in kinds { seen.increment(kind) }
+      right.increment(kinds[question.answer])
+    } else {
+      guess = kinds.find_max_by(
+        kind => F64((right.get(kind) else 0) + 1) / F64((seen.get(kind) else 0) + 4)
+      )
+      if guess == question.answer { guessed += 1 }
+    }
+  }
+
+  100 * guessed / half
+}
+
+// The questions are slow to make, so these checks share them.
+test "nothing but folding points to the answer" {
+  set_time_limit(300s)
+  solid = each(Solid.all)
+  questions = List.filled_by(800, seed => Question(solid, seed, :hard))
+
+  // Chance gives 25%.
+  expect 18 <= percent_guessed(questions) <= 32
+
+  // Each standard answer goes with each hard one about 50 times.
+  var pairs = Map<(Int, Int), Int>()
+  for question in questions {
+    pairs.increment((Question(solid, question.seed).answer, question.answer))
+  }
+
+  expect pairs.size == 16 and pairs.all((_, count) => 28 <= count <= 72)
+
+  // The order of the pattern's faces in the source favors no view.
+  rotations = Set.of(questions.map(question => copy question.choices[question.answer].rotation))
+  expect rotations.size == solid.shape().rotations.size
+}
