@@ -2,11 +2,11 @@
 
 ## Open questions about the spec
 - Is it all right that hard questions vary less than standard ones? The ticket's rules leave few
-  sets of four boxes, and in most of them the boxes alone point to the answer. Only the sets that
-  give no hint are used. So every hard octahedron has the same outline, and its boxes show the same
-  four symbols in different orders, and a hard cube's boxes lean on symbols that look the same when
-  they're turned. Allowing other outlines would let a candidate guess at least half of those
-  questions without the pattern. It's best decided before hard seeds are handed out.
+  sets of four boxes, and most of those hint at the answer. Only sets that give no hint are used.
+  So hard tetrahedrons all have one outline, and so do hard octahedrons, whose boxes show the same
+  four symbols in different orders. A hard cube's boxes each show at least two symbols that look the
+  same after part of a turn. The other outlines would let a candidate guess about half of their
+  questions without folding. It's best decided before hard seeds are handed out.
 
 ## Rules that must always hold
 1. Exactly one of the four boxes can be folded from the pattern, however the solid is held, and it's
@@ -39,7 +39,7 @@
   least one. Each false one has one swap or one turn, no cube shows opposite faces, and no two boxes
   are the same, however they're held.
 - Comparing a hard question's boxes with each other gives no hint of its answer, and nor does the
-  same seed's standard answer.
+  same seed's standard answer. The faces of each box have as many cut edges in all as any other's.
 - For each false box of a hard question, the key names a numbered edge of the true view beside it.
   The two faces that the false box has there can't meet in the way that it shows.
 - The key numbers only the edges that were cut. Folds are dashed, and have no number.

@@ -138,10 +138,17 @@ fn question_with_answer(
   none
 }
 
+// Passes over a net on which one box's faces have more cut edges than another's. A false box needs
+// spare ones, so counting them would hint at the answer.
 fn find_hard_net(decoration: Decoration, choices: [Choice], edit rng: Rng) -> Net? {
   nets = every_net(decoration.solid)
   for at in shuffled_positions(nets.size, edit rng) {
-    if is_hard(decoration, nets[at], choices) { return nets[at] }
+    net = nets[at]
+    cut_count = on_paper.cut_count(decoration, net, choices[0].view)
+    if choices.all(choice => on_paper.cut_count(decoration, net, choice.view) == cut_count)
+        and is_hard(decoration, net, choices) {
+      return net
+    }
   }
 
   none

@@ -19,6 +19,12 @@ fn has_opposite_faces(folded: paper.Folded, box: [Face]) -> Bool {
   faces.any(a => faces.any(b => a.all(p => b.all(q => (p - q).length() > 1.0))))
 }
 
+fn count_folds(pattern: [Face], box: [Face]) -> Int {
+  box.sum(shown => {
+    pattern.count(other => pattern[paper.find_face(pattern, shown)].shared_side(other) is not none)
+  })
+}
+
 fn check_by_ink(solid: Solid, seed: Int) {
   question = Question(solid, seed, :hard)
   drawing = sheet.draw(question)
@@ -30,6 +36,7 @@ fn check_by_ink(solid: Solid, seed: Int) {
   for at, box in boxes {
     expect paper.passes_on_paper(pattern, box)
     expect paper.count_unjoined(pattern, box) == unjoined
+    expect count_folds(pattern, box) == count_folds(pattern, boxes[0])
     expect folded.can_show(box) == (at == question.answer)
     expect solid != :cube or not has_opposite_faces(folded, box)
     expect boxes.count(other => is_same_ink(box, other)) == 1

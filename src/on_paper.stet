@@ -57,6 +57,15 @@ pub fn unjoined_count(decoration: Decoration, net: Net, view: [Picture]) -> Int 
   })
 }
 
+// Counts the cut edges around each of the view's faces on the pattern.
+pub fn cut_count(decoration: Decoration, net: Net, view: [Picture]) -> Int {
+  edges = net.solid.shape().edges
+  view.sum(picture => {
+    face = decoration.face_with(picture)
+    net.cuts.count(cut => edges[cut].first.face == face or edges[cut].second.face == face)
+  })
+}
+
 fn fold_between(net: Net, a: Size, b: Size) -> Size? {
   edge = try net.solid.shape().edge_between(a, b)
   if net.cuts.has(edge) { none } else { edge }
