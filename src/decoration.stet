@@ -1,7 +1,7 @@
 // A solid with a picture on each face, and the views of it that are possible.
 import random { Rng }
 import ./geometry { is_rotation }
-import ./solid { Arrival, Rotation, Solid }
+import ./solid { Arrival, Edge, Rotation, Solid }
 import ./symbol { Family, Picture, Symbol }
 
 // There's one picture for each face.
@@ -100,6 +100,19 @@ pub fn Decoration.can_show(self, view: [Picture]) -> Bool {
   proof geometry.only_rotations_are_listed(@solid)
   for rotation in @solid.shape().rotations {
     if @shows(rotation, view) { return true }
+  }
+
+  false
+}
+
+// Whether the solid can be held so that the two faces along this edge look like the view's.
+pub fn Decoration.can_show_edge(self, view: [Picture], edge: Edge) -> Bool {
+  (a, b) = (edge.first.face, edge.second.face)
+  for rotation in @solid.shape().rotations {
+    if view[a].looks_like(@picture(rotation[a]), @solid.side_count)
+        and view[b].looks_like(@picture(rotation[b]), @solid.side_count) {
+      return true
+    }
   }
 
   false

@@ -1,6 +1,6 @@
 // Says what's wrong with a false view, and how to see that from the pattern.
 import ./decoration { Decoration, is_possible }
-import ./question { Choice, Flaw, Question, is_as_reported, true_picture }
+import ./question { Choice, Flaw, Question, is_as_reported, true_picture, wrong_edge }
 import ./solid { Side, SideCount }
 import ./symbol { Picture }
 
@@ -31,9 +31,11 @@ pub fn explain(question: Question, choice: Choice, flaw: Flaw) -> Explanation {
     }
     :turned(place, steps) => {
       change = "The {name(view[place])} is rotated {turn_name(steps, solid.side_count)}."
-      neighbor = view[(place + 1) % view.size]
-      edge = edge_name(question, view[place], neighbor) else panic("a turn moves no face")
-      clue = "See how it sits against {edge}, where it meets the {name(neighbor)}."
+      clue = match question.level {
+        :standard => turn_clue(question, view, place)
+        :hard => edge_clue(question, choice)
+      }
+
       Explanation { title: "Turned face", text: "{change} {clue}", places: [place] }
     }
     :swapped(place, other) => {
@@ -42,8 +44,13 @@ pub fn explain(question: Question, choice: Choice, flaw: Flaw) -> Explanation {
       is_hidden = other >= view.size
       ending = if is_hidden { ", and should be out of sight" } else { "" }
       change = "The {name(view[place])} has changed places with the {name(displaced)}{ending}."
+      clue = match question.level {
+        :standard => swap_clue(question, view)
+        :hard => edge_clue(question, choice)
+      }
+
       places: List<Size> = if is_hidden { [place] } else { [place, other] }
-      Explanation { title: "Swapped faces", text: "{change} {swap_clue(question, view)}", places }
+      Explanation { title: "Swapped faces", text: "{change} {clue}", places }
     }
   }
 }
@@ -114,6 +121,12 @@ table turn_name(steps: Int, side_count: SideCount) -> Str {
   _ | _ => "a quarter turn clockwise"
 }
 
+fn turn_clue(question: Question, view: [Picture], place: Size) -> Text {
+  neighbor = view[(place + 1) % view.size]
+  edge = edge_name(question, view[place], neighbor) else panic("a turn moves no face")
+  "See how it sits against {edge}, where it meets the {name(neighbor)}."
+}
+
 fn swap_clue(question: Question, view: [Picture]) -> Text {
   solid = question.decoration.solid
   for place, picture in view {
@@ -133,6 +146,24 @@ fn swap_clue(question: Question, view: [Picture]) -> Text {
   names = view.map(picture => name(picture))
   list = "{names[..names.size - 1].join(", ")} and {names[names.size - 1]}"
   "The {list} should go clockwise around their corner, in that order."
+}
+
+// Names a numbered edge where a false box of a hard question goes wrong.
+fn edge_clue(question: Question, choice: Choice) -> Text {
+  edge = wrong_edge(question.decoration, question.net, choice)
+    else panic("a hard question's false boxes each have one")
+  (shown, right) = (choice.view, question.decoration.view(choice.rotation))
+
+  // If a swap has left one of the two faces in its place, that one comes first.
+  var (a, b) = (edge.first.face, edge.second.face)
+  if shown[a].symbol != right[a].symbol { (a, b) = (b, a) }
+  number = edge_name(question, right[a], right[b]) else panic("a true view's faces meet")
+  start = "It goes wrong at {number}, where the {name(right[a])}"
+  if shown[a].symbol == right[a].symbol and shown[b].symbol != right[b].symbol {
+    "{start} should meet the {name(right[b])}, not the {name(shown[b])}."
+  } else {
+    "{start} and the {name(right[b])} do meet, but not this way around."
+  }
 }
 
 // Names the edge where the faces with these symbols really meet, or returns none if they don't.

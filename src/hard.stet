@@ -39,6 +39,22 @@ fn is_hard_choice(decoration: Decoration, net: Net, choice: Choice, unjoined: In
     and on_paper.unjoined_count(decoration, net, choice.view) == unjoined
     and on_paper.passes(decoration, net, choice.view)
     and not shows_opposite_faces(decoration, choice.view)
+    and (choice.flaw is none or wrong_edge(decoration, net, choice) is not none)
+}
+
+// Finds an edge of the view where the true view has a cut, and this box has two faces that can't
+// meet like that. A box may have none, if its faces only go the wrong way around their corner.
+pub fn wrong_edge(decoration: Decoration, net: Net, choice: Choice) -> Edge? {
+  solid = decoration.solid
+  for edge in solid.shape().edges {
+    if solid.shows_edge(edge)
+        and net.cuts.has(solid.shape().edge_at(solid.side_at(choice.rotation, edge.first)))
+        and not decoration.can_show_edge(choice.view, edge) {
+      return edge
+    }
+  }
+
+  none
 }
 
 // On a cube, two faces that share no edge are opposite.

@@ -1,5 +1,6 @@
 import ./paper { Face, Label }
 import ./portraits
+import ./question { Level }
 import ./solid { Solid }
 
 fn read_labels(key: Str, id: Str) -> List<Label> { paper.read_labels(paper.group(key, id)) }
@@ -12,8 +13,12 @@ fn number_beside(labels: [Label], face: Face, side: Int) -> Text? {
   near.first().map(label => copy label.words)
 }
 
-test "two edges have the same number exactly when they meet" (solid: Solid, seed: Int) {
-  key = draw(Question(solid, seed))
+test "two edges have the same number exactly when they meet" (
+  solid: Solid,
+  seed: Int,
+  level: Level,
+) {
+  key = draw(Question(solid, seed, level))
   faces = paper.read_faces(key, "pattern")
   labels = read_labels(key, "pattern-labels")
   folded = paper.fold(faces)
@@ -72,8 +77,12 @@ fn check_panel(key: Str, letter: Str, heading: Str) {
   expect below == read_labels(key, "explanation-{letter}")
 }
 
-test "the key names the box that folds up, and numbers its edges" (solid: Solid, seed: Int) {
-  question = Question(solid, seed)
+test "the key names the box that folds up, and numbers its edges" (
+  solid: Solid,
+  seed: Int,
+  level: Level,
+) {
+  question = Question(solid, seed, level)
   key = draw(question)
   answer = paper.between(key, "the answer is ", "<")
   expect paper.read_labels(key)[0].words == "Key: the answer is {answer}"
@@ -102,8 +111,12 @@ fn is_same_drawing(a: [Face], b: [Face]) -> Bool {
   true
 }
 
-test "the key has the same pattern and boxes as the question sheet" (solid: Solid, seed: Int) {
-  question = Question(solid, seed)
+test "the key has the same pattern and boxes as the question sheet" (
+  solid: Solid,
+  seed: Int,
+  level: Level,
+) {
+  question = Question(solid, seed, level)
   key = draw(question)
   printed = sheet.draw(question)
   for id in ["pattern", "choice-A", "choice-B", "choice-C", "choice-D"] {
@@ -211,8 +224,28 @@ fn true_sentences(key: Str, shown: [Face], mended: [Face]) -> List<Text> {
   sentences
 }
 
-fn check_explanations(solid: Solid, seed: Int) {
-  key = draw(Question(solid, seed))
+// Returns each true way to name a numbered edge where a box has two faces that can't meet like
+// that.
+fn true_edge_clues(key: Str, shown: [Face], mended: [Face]) -> List<Text> {
+  folded = paper.fold(paper.read_faces(key, "pattern"))
+  var clues = List<Text>()
+  for (a, b) in paper.touching_pairs(shown).flat_map(((a, b)) => [(a, b), (b, a)]) {
+    edge = meeting_edge(key, mended[a], mended[b]) else panic("a true view's faces meet")
+    if edge == "the fold" or folded.can_show([shown[a], shown[b]]) { continue }
+    start = "It goes wrong at {edge}, where the {symbol_name(mended[a])}"
+    right = symbol_name(mended[b])
+    if [a, b].all(at => [a, b].any(other => shown[at].color == mended[other].color)) {
+      clues.push("{start} and the {right} do meet, but not this way around")
+    } else if shown[a].color == mended[a].color {
+      clues.push("{start} should meet the {right}, not the {symbol_name(shown[b])}")
+    }
+  }
+
+  clues
+}
+
+fn check_explanations(solid: Solid, seed: Int, level: Level) {
+  key = draw(Question(solid, seed, level))
   folded = paper.fold(paper.read_faces(key, "pattern"))
   for letter in letters {
     shown = paper.read_faces(key, "choice-{letter}")
@@ -246,16 +279,30 @@ fn check_explanations(solid: Solid, seed: Int) {
     allowed = true_sentences(key, shown, mended)
     expect sentences.size == 2
     expect sentences[0].contains(mistakes[0].change)
-    expect mistakes[0].clues.any(clue => sentences[1].contains(clue))
-    expect sentences.filter(sentence => not allowed.has(sentence)) == []
+    expect allowed.has(sentences[0])
+    match level {
+      :standard => {
+        expect mistakes[0].clues.any(clue => sentences[1].contains(clue))
+        expect allowed.has(sentences[1])
+      }
+      :hard => {
+        expect mistakes[0] != :mirrored
+        expect true_edge_clues(key, shown, mended).has(sentences[1])
+      }
+    }
   }
 }
 
-test "all that the key says of a false box is true of its ink" (solid: Solid, seed: Int) {
-  check_explanations(solid, seed)
+test "all that the key says of a false box is true of its ink" (
+  solid: Solid,
+  seed: Int,
+  level: Level,
+) {
+  check_explanations(solid, seed, level)
 }
 
 test "that holds for the first hundred seeds of each solid" {
   solid = each(Solid.all)
-  for seed in 0..100 { check_explanations(solid, seed) }
+  level = each(Level.all)
+  for seed in 0..100 { check_explanations(solid, seed, level) }
 }

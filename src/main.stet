@@ -1,21 +1,26 @@
-// whichbox [--solid SOLID] [--seed N] [--out FILE] [--key FILE]
+// whichbox [--solid SOLID] [--level LEVEL] [--seed N] [--out FILE] [--key FILE]
 import cli
 import io
 import ./key
-import ./question { Question }
+import ./question { Level, Question }
 import ./sheet
 import ./solid { Solid }
 
 // Draws a folding question as SVG: a flat pattern, and four boxes of which it can make just one.
 data Options {
-  solid: Solid = :cube,  // the solid to unfold
-  seed: Int?,            // the same seed gives the same question (default: a random one)
-  out: cli.File?,        // save the question here, instead of printing it
-  key: cli.File?,        // save the answer key here
+  solid: Solid = :cube,      // the solid to unfold
+  level: Level = :standard,  // a hard question can't be answered without folding
+  seed: Int?,                // the same seed gives the same question (default: a random one)
+  out: cli.File?,            // save the question here, instead of printing it
+  key: cli.File?,            // save the answer key here
 }
 
 Options is cli.Cli {
-  solid as "--solid", seed as "--seed N", out as "-o --out FILE", key as "-k --key FILE"
+  solid as "--solid",
+  level as "--level",
+  seed as "--seed N",
+  out as "-o --out FILE",
+  key as "-k --key FILE"
 }
 
 // A random seed is short enough to copy from a printed sheet.
@@ -42,7 +47,8 @@ fn is_one_file(options: Options) -> Bool {
 
 fn main() -> u8 {
   options = cli.read<Options>("whichbox") catch e { return cli.report(e) }
-  question = Question(options.solid, options.seed else Random.below(random_seed_count))
+  seed = options.seed else Random.below(random_seed_count)
+  question = Question(options.solid, seed, options.level)
   write_sheets(question, options) catch e {
     return match e {
       SameFile(_) => io.report(2, "whichbox: --key is the question's file, so the key wasn't saved")

@@ -14,6 +14,17 @@ test "it prints a question, or saves it" with scenarios {
   })
 }
 
+test "both sheets of a hard question say so, and standard is the default" with scenarios {
+  question = Question(:cube, 7, :hard)
+  with_tool(() => {
+    printed = run_command("--level hard --seed 7 --key k.svg")
+    expect printed == CommandResult { stdout: sheet.draw(question) }
+    expect read_file("k.svg") == key.draw(question)
+    expect [printed.stdout, key.draw(question)].all(svg => svg.contains(">cube, seed 7, hard<"))
+    expect run_command("--level standard --seed 7") == run_command("--seed 7")
+  })
+}
+
 test "by default it draws a new cube, whose sheet names the seed that repeats it" with scenarios {
   with_tool(() => {
     first = run_command("").stdout

@@ -6,7 +6,7 @@ import ./decoration { Decoration, View, decorate, is_possible }
 import ./geometry { is_rotation }
 import ./net { Net, every_net, random_net }
 import ./on_paper
-import ./solid { Arrival, Rotation, Solid }
+import ./solid { Arrival, Edge, Rotation, Solid }
 import ./symbol { Picture }
 
 // A flaw is at a place that can be seen, but the `other` place of a swap may be out of sight. A

@@ -3,7 +3,7 @@
 import crc { crc32 }
 import ./key
 import ./paper
-import ./question { Question }
+import ./question { Level, Question }
 import ./sheet { letters }
 import ./solid { Solid }
 
@@ -42,10 +42,10 @@ test "seed 1 gives the questions that it always has" {
 
 // Sums up the faces and symbols that the sheets show, and where the key puts each edge number. It
 // leaves out colors, pens and wording, which can change without making an old sheet wrong.
-fn fingerprint(solid: Solid, seeds: [Int]) -> u32 {
+fn fingerprint(solid: Solid, seeds: [Int], level: Level = :standard) -> u32 {
   var sum: u32 = 0
   for seed in seeds {
-    question = Question(solid, seed)
+    question = Question(solid, seed, level)
     drawing = sheet.draw(question)
     for id in ["pattern", "choice-A", "choice-B", "choice-C", "choice-D"] {
       for face in paper.read_faces(drawing, id) {
@@ -78,4 +78,15 @@ test far_seeds {
   :tetrahedron => 2391318216
   :cube        => 1435946157
   :octahedron  => 3719068114
+}
+
+fn hard_seeds(solid: Solid) -> u32 {
+  far = [-1, 999_999_999_100, Int.min_value(), Int.max_value()]
+  fingerprint(solid, List.filled_by(50, seed => seed) + far, :hard)
+}
+
+test hard_seeds {
+  :tetrahedron => 555894918
+  :cube        => 3125491876
+  :octahedron  => 3734906379
 }

@@ -35,7 +35,8 @@ pub fn draw(question: Question) -> Text {
 
 // The seed is on both sheets, so that a coach can match a question with its key.
 pub fn heading(question: Question, title: Str, subtitle: Str) -> List<Html> {
-  source = "{question.decoration.solid.name}, seed {question.seed}"
+  level = if question.level is :hard { ", hard" } else { "" }
+  source = "{question.decoration.solid.name}, seed {question.seed}{level}"
   [
     svg.text(vec2(margin, 56.0), title, Font { size: 26.0, weight: :bold }),
     svg.text(vec2(width - margin, 56.0), source, Font {

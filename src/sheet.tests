@@ -1,21 +1,26 @@
 import ./paper
+import ./question { Level }
 import ./solid { Solid }
 
-fn check_by_folding(solid: Solid, seed: Int) {
-  question = Question(solid, seed)
+fn check_by_folding(solid: Solid, seed: Int, level: Level) {
+  question = Question(solid, seed, level)
   sheet = draw(question)
   folded = paper.fold(paper.read_faces(sheet, "pattern"))
   possible = letters.filter(letter => folded.can_show(paper.read_faces(sheet, "choice-{letter}")))
   expect possible == [letters[question.answer]]
 }
 
-test "folding the printed pattern gives the answer and no other box" (solid: Solid, seed: Int) {
-  check_by_folding(solid, seed)
+test "folding the printed pattern gives the answer and no other box" (
+  solid: Solid,
+  seed: Int,
+  level: Level,
+) {
+  check_by_folding(solid, seed, level)
 }
 
 test "that holds for the first hundred seeds of each solid" {
   solid = each(Solid.all)
-  for seed in 0..100 { check_by_folding(solid, seed) }
+  for seed in 0..100 { check_by_folding(solid, seed, :standard) }
 }
 
 // Two convex faces are apart if one of them has a side with all of the other on its right.
@@ -28,8 +33,8 @@ fn is_beyond_a_side(a: paper.Face, b: paper.Face) -> Bool {
   false
 }
 
-test "no printed faces overlap, or leave the margins" (solid: Solid, seed: Int) {
-  sheet = draw(Question(solid, seed))
+test "no printed faces overlap, or leave the margins" (solid: Solid, seed: Int, level: Level) {
+  sheet = draw(Question(solid, seed, level))
   faces = paper.read_faces(sheet, "pattern")
     + letters.flat_map(letter => paper.read_faces(sheet, "choice-{letter}"))
   for at, a in faces {
@@ -46,32 +51,41 @@ fn styles(sheet: Str, letter: Str) -> List<Text> {
     .map(line => line.replace(paper.attribute(line, "points"), ""))
 }
 
-test "the four boxes are drawn in the same style" (solid: Solid, seed: Int) {
-  sheet = draw(Question(solid, seed))
+test "the four boxes are drawn in the same style" (solid: Solid, seed: Int, level: Level) {
+  sheet = draw(Question(solid, seed, level))
   expect letters.all(letter => styles(sheet, letter) == styles(sheet, "A"))
 }
 
-test "the pattern's folds are dashed, and its outline is solid" (solid: Solid, seed: Int) {
-  paper.check_dashes(draw(Question(solid, seed)))
+test "the pattern's folds are dashed, and its outline is solid" (
+  solid: Solid,
+  seed: Int,
+  level: Level,
+) {
+  paper.check_dashes(draw(Question(solid, seed, level)))
 }
 
-test "each box has its own letter below it" (solid: Solid, seed: Int) {
-  sheet = draw(Question(solid, seed))
+test "each box has its own letter below it" (solid: Solid, seed: Int, level: Level) {
+  sheet = draw(Question(solid, seed, level))
   for letter in ["A", "B", "C", "D"] {
     expect paper.caption_below(sheet, paper.read_faces(sheet, "choice-{letter}")) == letter
   }
 }
 
-fn without_seed_pattern_or_symbols(solid: Solid, seed: Int) -> List<Text> {
-  sheet = draw(Question(solid, seed))
+fn without_seed_pattern_or_symbols(solid: Solid, seed: Int, level: Level) -> List<Text> {
+  sheet = draw(Question(solid, seed, level))
   sheet
-    .replace(">{solid.name}, seed {seed}<", "><")
+    .replace(">{solid.name}, seed {seed}", ">")
     .replace(paper.group(sheet, "pattern"), "")
     .lines()
     .filter(line => not line.starts_with("<path"))
     .map(line => copy line)
 }
 
-test "the rest of a sheet never changes, so it can't hint at the answer" (solid: Solid, seed: Int) {
-  expect without_seed_pattern_or_symbols(solid, seed) == without_seed_pattern_or_symbols(solid, 0)
+test "the rest of a sheet never changes, so it can't hint at the answer" (
+  solid: Solid,
+  seed: Int,
+  level: Level,
+) {
+  expect without_seed_pattern_or_symbols(solid, seed, level)
+    == without_seed_pattern_or_symbols(solid, 0, level)
 }
