@@ -1,0 +1,70 @@
+// A practice paper: a run of questions that one seed gives.
+import ./question { Level, Question }
+import ./sheet { letters }
+import ./solid { Solid }
+
+pub type QuestionCount = Int where 1 <= it <= 100
+pub type PaperSeed = Int where 0 <= it <= 999_999_999
+
+pub table Solids | only: Solid? {
+  tetrahedron    | :tetrahedron
+  cube           | :cube
+  octahedron     | :octahedron
+  mixed          | none
+}
+
+pub table Levels | only: Level? {
+  standard       | :standard
+  hard           | :hard
+  mixed          | none
+}
+
+// The options that make a paper.
+pub data Plan { count: QuestionCount, solids: Solids, levels: Levels, seed: PaperSeed }
+
+// The paper's own file, its key and its list are all made from one of these, so that they agree.
+pub type Paper { pub readonly plan: Plan, pub readonly questions: List<Question> }
+  claim @questions.size == @plan.count
+  claim every at, question in @questions { is_question_number(@plan, at + 1, question) }
+
+// Whether a question has the seed, the solid and the level that belong to this number.
+spec fn is_question_number(plan: Plan, number: Int, question: Question) -> Bool {
+  solid = question.decoration.solid
+  is_right_solid = match plan.solids {
+    :tetrahedron => solid == :tetrahedron
+    :cube => solid == :cube
+    :octahedron => solid == :octahedron
+    :mixed => (solid == :cube) == (number % 3 == 1) and (solid == :octahedron) == (number % 3 == 0)
+  }
+
+  is_hard = plan.levels == :hard or (plan.levels == :mixed and 2 * number > plan.count + 1)
+  question.seed == 1000 * plan.seed + number
+    and is_right_solid
+    and (question.level == :hard) == is_hard
+}
+
+const mixed_solids = [Solid.cube, :tetrahedron, :octahedron]
+
+pub fn Paper.new(plan: Plan) -> Paper {
+  claim result.plan == plan
+
+  var questions = List<Question>()
+  for at in 0..plan.count {
+    solid = plan.solids.only else mixed_solids[at % 3]
+    level = plan.levels.only else if at < plan.count.ceil_div(2) { Level.standard } else { :hard }
+    questions.push(Question(solid, 1000 * plan.seed + at + 1, level))
+  }
+
+  Paper { plan, questions }
+}
+
+// The answers, for marking.
+pub fn Paper.list(self) -> Text {
+  var lines = ""
+  for at, question in @questions {
+    source = "{question.decoration.solid.name} {question.level.name} {question.seed}"
+    lines.add("{at + 1} {source} {letters[question.answer]}\n")
+  }
+
+  lines
+}
