@@ -22,7 +22,9 @@ const right_box = vec2(278.0, 120.0)
 const box_size = 164.0
 const row_characters = 62.0
 
-pub fn draw(question: Question) -> Text {
+pub fn draw(question: Question) -> Text { picture(question).xml() }
+
+pub fn picture(question: Question) -> Html {
   title = "Key: the answer is {letters[question.answer]}"
   hint = "Edges with the same number meet when the pattern is folded."
   var parts = sheet.heading(question, title, hint)

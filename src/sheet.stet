@@ -10,7 +10,9 @@ pub const width = 840.0
 pub const margin = 40.0
 pub const letters = ["A", "B", "C", "D"]
 
-pub fn draw(question: Question) -> Text {
+pub fn draw(question: Question) -> Text { picture(question).xml() }
+
+pub fn picture(question: Question) -> Html {
   solid = question.decoration.solid
   title = "Which box folds up?"
   task = "Fold along the dashed lines, with the pictures on the outside. Which {solid.name} can you make?"

@@ -5,15 +5,15 @@ import ./outline { Point, Polygon }
 pub const ink = "#1d2733"
 pub const faint_ink = "#5b6675"
 
-pub fn document(width: F64, height: F64, title: Str, parts: [Html]) -> Text {
-  page: Html = """
+// This can be a file of its own, or go inside an HTML page.
+pub fn document(width: F64, height: F64, title: Str, parts: [Html]) -> Html {
+  """
     <svg xmlns="http://www.w3.org/2000/svg" width="{width}" height="{height}" viewBox="0 0 {width} {height}" font-family="Helvetica, Arial, sans-serif" stroke-linecap="round" stroke-linejoin="round">
     <title>{title}</title>
     <rect width="{width}" height="{height}" fill="#fff"/>
     {parts}</svg>
 
     """
-  page.xml()
 }
 
 pub fn group(id: Str, parts: [Html]) -> Html { "<g id=\"{id}\">\n{parts}</g>\n" }

@@ -1,0 +1,77 @@
+import ./paper { between }
+import ./practice_paper { Levels, PaperSeed, Solids }
+
+fn pages_of(file: Str) -> List<Text> {
+  file.split_text("<section>").map(page => page.cut_text("</section>").0.text())[1..]
+}
+
+// Returns the heading and the whole SVG of each question on a page.
+fn read_questions(page: Str) -> List<(Text, Text)> {
+  page.split_text("<div").list()[1..].map(part => {
+    (between(part, "<h2>", "</h2>"), "<svg{between(part, "<svg", "</div>")}")
+  })
+}
+
+// The hard cubes are slow to make, so the long papers are left to test/print.sh.
+type FewQuestions = Int where 1 <= it <= 7
+
+test "a paper, its key and its list agree on every question" (
+  count: FewQuestions,
+  solids: Solids,
+  levels: Levels,
+  seed: PaperSeed,
+) {
+  set_time_limit(120s)
+  made = Paper(Plan { count, solids, levels, seed })
+  pages = pages_of(draw_paper(made))
+  key_pages = pages_of(draw_key(made))
+  expect pages.size == (count + 1) / 2 and key_pages.size == count + 1
+  expect pages.sum(page => read_questions(page).size) == count
+
+  answers = between(key_pages[0], "<ul class=\"answers\">\n", "</ul>").lines()
+  lines = made.list()
+  expect answers.size == count and lines.lines().size == count
+  for at, line in lines.lines() {
+    [number, solid, level, question_seed, letter] = line.split(' ').list() else panic("five words")
+    expect number == "{at + 1}" and answers[at] == "<li>{number}. {letter}</li>"
+
+    (heading, question) = read_questions(pages[at / 2])[at % 2]
+    [(key_heading, explained)] = read_questions(key_pages[at + 1]) else panic("one to a page")
+    expect heading == "Question {number}" and key_heading == heading
+    expect question == sheet.draw(made.questions[at])
+    expect explained == key.draw(made.questions[at])
+
+    source = ">{solid}, seed {question_seed}{if level == "hard" { ", hard" } else { "" }}<"
+    expect question.contains(source) and explained.contains(source)
+    expect explained.contains(">Key: the answer is {letter}<")
+    folded = paper.fold(paper.read_faces(question, "pattern"))
+    expect folded.can_show(paper.read_faces(question, "choice-{letter}"))
+  }
+}
+
+test "the first pages show the options, and the paper's has a line for a name" {
+  made = Paper(Plan { count: 3, solids: :mixed, levels: :hard, seed: 12 })
+  options = ">whichbox --questions 3 --solid mixed --level hard --seed 12<"
+  first_page = pages_of(draw_paper(made))[0]
+  expect first_page.contains(options) and first_page.contains(">Name<")
+  expect pages_of(draw_key(made))[0].contains(options)
+}
+
+fn without_sheets_or_seed(seed: PaperSeed) -> Text {
+  made = Paper(Plan { count: 5, solids: :mixed, levels: :mixed, seed })
+  var file = draw_paper(made).replace("--seed {seed}<", "--seed <")
+  for question in made.questions { file = file.replace(sheet.draw(question), "") }
+  file
+}
+
+// src/sheet.tests shows the same of the sheets themselves.
+test "the rest of a paper's source never changes, so it holds no answer" (seed: PaperSeed) {
+  set_time_limit(120s)
+  expect without_sheets_or_seed(seed) == without_sheets_or_seed(0)
+}
+
+test "neither file refers to anything outside it" {
+  made = Paper(Plan { count: 3, solids: :mixed, levels: :mixed, seed: 1 })
+  file = each(draw_paper(made), draw_key(made))
+  expect not ["href", "src=", "url(", "@import", "<script"].any(word => file.contains(word))
+}
