@@ -1,42 +1,90 @@
-// whichbox [--solid SOLID] [--level LEVEL] [--seed N] [--out FILE] [--key FILE]
+// whichbox [--solid SOLID] [--level LEVEL] [--questions N] [--seed N] [--out FILE] [--key FILE]
+//   [--list]
 import cli
 import io
+import ./booklet
 import ./key
+import ./practice_paper { Levels, Paper, PaperSeed, Plan, QuestionCount, Solids }
 import ./question { Level, Question }
 import ./sheet
 import ./solid { Solid }
 
 // Draws a folding question as SVG: a flat pattern, and four boxes of which it can make just one.
 data Options {
-  solid: Solid = :cube,      // the solid to unfold
-  level: Level = :standard,  // a hard question can't be answered without folding
-  seed: Int?,                // the same seed gives the same question (default: a random one)
-  out: cli.File?,            // save the question here, instead of printing it
-  key: cli.File?,            // save the answer key here
+  solid: Solids = :cube,  // the solid to unfold; a paper can mix them
+  level: Levels = :standard,  // hard can't be answered without folding; a paper can mix them
+  questions: QuestionCount?,  // make a paper of this many questions, as HTML
+  seed: Int?,  // the same seed gives the same question or paper (default: a random one)
+  out: cli.File?,  // save the question or paper here, instead of printing it
+  key: cli.File?,  // save the answer key here
+  list: Bool,  // print only a paper's answers
 }
 
 Options is cli.Cli {
   solid as "--solid",
   level as "--level",
+  questions as "--questions N",
   seed as "--seed N",
   out as "-o --out FILE",
   key as "-k --key FILE"
 }
 
-// A random seed is short enough to copy from a printed sheet.
+// A random seed is short enough to copy from a printed sheet, and suits a paper too.
 const random_seed_count = 1_000_000_000
+
+type Job = single(Solid, Level, seed: Int) | paper(Plan) | list(Plan)
+
+table Misuse      | message: LogLine {
+  mixed_solid     | "--solid mixed needs --questions"
+  mixed_level     | "--level mixed needs --questions"
+  paper_seed      | "--seed has to be from 0 to 999999999 for a paper"
+  incomplete_list | "--list needs --questions and --seed"
+  saved_list      | "--list can't go with --out or --key"
+}
+
+fn choose_job(options: Options) -> Job {
+  if options.list {
+    if options.questions is none or options.seed is none { fail Misuse.incomplete_list }
+    if options.out is not none or options.key is not none { fail Misuse.saved_list }
+  }
+
+  seed = options.seed else Random.below(random_seed_count)
+  count = options.questions else {
+    solid = options.solid.only else fail Misuse.mixed_solid
+    level = options.level.only else fail Misuse.mixed_level
+    return :single(solid, level, seed)
+  }
+
+  paper_seed = PaperSeed.of(seed) else fail Misuse.paper_seed
+  plan = Plan { count, solids: options.solid, levels: options.level, seed: paper_seed }
+  if options.list { :list(plan) } else { :paper(plan) }
+}
+
+fn run(job: Job, options: Options) {
+  match job {
+    :single(solid, level, seed) => {
+      question = Question(solid, seed, level)
+      write_sheets(options, () => sheet.draw(question), () => key.draw(question))
+    }
+    :paper(plan) => {
+      paper = Paper(plan)
+      write_sheets(options, () => booklet.draw_paper(paper), () => booklet.draw_key(paper))
+    }
+    :list(plan) => io.save_or_print(none, add => add(Paper(plan).list()))
+  }
+}
 
 type SameFile {}
 
-fn write_sheets(question: Question, options: Options) {
+fn write_sheets(options: Options, draw_question: fn() -> Text, draw_key: fn() -> Text) {
   // A save makes a new file. So a stream that's redirected to the old one can only be recognized
   // before it, and a name that doesn't exist yet only after it. If the key's path is bad, the
   // second look reports that, once the question is safe.
   was_one_file = is_one_file(options) catch _ { false }
-  io.save_or_print(options.out?.path(), add => add(sheet.draw(question)))
+  io.save_or_print(options.out?.path(), add => add(draw_question()))
   key_file = options.key else return
   if was_one_file or is_one_file(options) { fail SameFile {} }
-  io.save_or_print(key_file.path(), add => add(key.draw(question)))
+  io.save_or_print(key_file.path(), add => add(draw_key()))
 }
 
 // Whether the key would go to the same place as the question.
@@ -47,9 +95,8 @@ fn is_one_file(options: Options) -> Bool {
 
 fn main() -> u8 {
   options = cli.read<Options>("whichbox") catch e { return cli.report(e) }
-  seed = options.seed else Random.below(random_seed_count)
-  question = Question(options.solid, seed, options.level)
-  write_sheets(question, options) catch e {
+  job = choose_job(options) catch e { return cli.report(cli.invalid("whichbox", e.message)) }
+  run(job, options) catch e {
     return match e {
       SameFile(_) => io.report(2, "whichbox: --key is the question's file, so the key wasn't saved")
       io.Error(reason) => io.report(1, "whichbox: {reason}")
