@@ -1,0 +1,40 @@
+#!/bin/sh
+# Makes the largest papers with the built program, and has a browser print them.
+set -eu
+
+"$PROGRAM" --questions 100 --solid mixed --level hard --seed 12 --out paper.html --key key.html > printed
+test ! -s printed
+
+# The list has the answers that the key has, both on its first page and on each question's.
+"$PROGRAM" --questions 100 --solid mixed --level hard --seed 12 --list | cut -d ' ' -f 1,5 > listed
+test "$(wc -l < listed)" -eq 100
+sed -n 's|^<li>\([0-9]*\)\. \(.\)</li>$|\1 \2|p' key.html | cmp - listed
+sed -n 's/^<title>Key: the answer is \(.\).*/\1/p' key.html | awk '{ print NR, $0 }' | cmp - listed
+
+# Hard cubes are the slowest to make.
+"$PROGRAM" --questions 100 --level hard --seed 999999999 --list | grep -q '^100 cube hard 999999999100 '
+
+if ! command -v chromium > /dev/null; then
+  echo "printing needs chromium" > "$SKIP_FILE"
+  exit 0
+fi
+
+# Takes a file, a paper size and the number of pages that it should print as.
+check_pages() {
+  sed "s/<style>/<style>@page { size: $2; }/" "$1" > sized.html
+  rm -f sized.pdf
+  timeout 100 chromium --headless --no-sandbox --disable-gpu --disable-background-networking \
+    --user-data-dir="$PWD/profile" --print-to-pdf=sized.pdf sized.html > browser.log 2>&1
+  pages=$(grep -ac '/Type /Page$' sized.pdf)
+  if [ "$pages" -ne "$3" ]; then
+    echo "$1 prints as $pages pages of $2, instead of $3"
+    exit 1
+  fi
+}
+
+"$PROGRAM" --questions 3 --seed 1 --out odd.html
+for size in A4 letter; do
+  check_pages paper.html $size 50
+  check_pages key.html $size 101
+  check_pages odd.html $size 2
+done
