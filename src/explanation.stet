@@ -150,7 +150,7 @@ fn swap_clue(question: Question, view: [Picture]) -> Text {
 
 // Names a numbered edge where a false box of a hard question goes wrong.
 fn edge_clue(question: Question, choice: Choice) -> Text {
-  edge = wrong_edge(question.decoration, question.net, choice)
+  edge = wrong_edge(question.decoration, question.net.cuts, choice)
     else panic("a hard question's false boxes each have one")
   (shown, right) = (choice.view, question.decoration.view(choice.rotation))
 

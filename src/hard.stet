@@ -16,6 +16,10 @@ fn hard_question(solid: Solid, seed: Int) -> Question {
     boxes = propose_boxes(decoration, edit rng) else continue
     var questions = List<Question>()
     for at in 0..4 {
+      invariant every question in questions {
+        question.decoration.solid == solid and question.seed == seed and question.level == :hard
+      }
+
       questions.push(question_with_answer(seed, decoration, boxes, at, edit rng) else break)
     }
 
@@ -24,31 +28,31 @@ fn hard_question(solid: Solid, seed: Int) -> Question {
 }
 
 // The ticket's rules for a hard question, beyond those that hold for any question.
-fn is_hard(decoration: Decoration, net: Net, choices: [Choice]) -> Bool {
+fn is_hard(decoration: Decoration, cuts: [Size], choices: [Choice]) -> Bool {
   first = choices.first() else return false
-  unjoined = on_paper.unjoined_count(decoration, net, first.view)
+  unjoined = on_paper.unjoined_count(decoration, cuts, first.view)
   unjoined >= 1
-    and choices.all(choice => is_hard_choice(decoration, net, choice, unjoined))
+    and choices.all(choice => is_hard_choice(decoration, cuts, choice, unjoined))
     and choices.all(choice => {
       choices.count(other => is_same_box(decoration.solid, choice.view, other.view)) == 1
     })
 }
 
-fn is_hard_choice(decoration: Decoration, net: Net, choice: Choice, unjoined: Int) -> Bool {
+fn is_hard_choice(decoration: Decoration, cuts: [Size], choice: Choice, unjoined: Int) -> Bool {
   choice.flaw is not some(:mirrored(_))
-    and on_paper.unjoined_count(decoration, net, choice.view) == unjoined
-    and on_paper.passes(decoration, net, choice.view)
+    and on_paper.unjoined_count(decoration, cuts, choice.view) == unjoined
+    and on_paper.passes(decoration, cuts, choice.view)
     and not shows_opposite_faces(decoration, choice.view)
-    and (choice.flaw is none or wrong_edge(decoration, net, choice) is not none)
+    and (choice.flaw is none or wrong_edge(decoration, cuts, choice) is not none)
 }
 
 // Finds an edge of the view where the true view has a cut, and this box has two faces that can't
 // meet like that. A box may have none, if its faces only go the wrong way around their corner.
-pub fn wrong_edge(decoration: Decoration, net: Net, choice: Choice) -> Edge? {
+pub fn wrong_edge(decoration: Decoration, cuts: [Size], choice: Choice) -> Edge? {
   solid = decoration.solid
   for edge in solid.shape().edges {
     if solid.shows_edge(edge)
-        and net.cuts.has(solid.shape().edge_at(solid.side_at(choice.rotation, edge.first)))
+        and cuts.has(solid.shape().edge_at(solid.side_at(choice.rotation, edge.first)))
         and not decoration.can_show_edge(choice.view, edge) {
       return edge
     }
@@ -94,12 +98,15 @@ table is_promising(solid: Solid, unjoined: Int, symmetric: Int) -> Bool {
 
 // Draws a pattern and a true box, and looks for three false ones that would make a hard question.
 fn propose_boxes(decoration: Decoration, edit rng: Rng) -> List<View>? {
+  claim if result is some(boxes) { boxes.size == 4 }
+
   solid = decoration.solid
-  nets = every_net(solid)
-  net = nets[rng.below(nets.size)]
+  proof geometry.only_rotations_are_listed(solid)
+  sets = cut_sets(solid)
+  cuts = sets[rng.below(sets.size)]
   rotations = solid.shape().rotations
   right = decoration.view(rotations[rng.below(rotations.size)])
-  unjoined = on_paper.unjoined_count(decoration, net, right)
+  unjoined = on_paper.unjoined_count(decoration, cuts, right)
   symmetric = right.count(picture => picture.symbol.order > 1)
   if not is_promising(solid, unjoined, symmetric) { return none }
 
@@ -109,7 +116,7 @@ fn propose_boxes(decoration: Decoration, edit rng: Rng) -> List<View>? {
     for flaw in flaws {
       view = flawed_view(decoration, rotation, flaw)
       if is_close(view, right)
-          and is_hard_choice(decoration, net, Choice { rotation, flaw, view }, unjoined)
+          and is_hard_choice(decoration, cuts, Choice { rotation, flaw, view }, unjoined)
           and not decoration.can_show(view) {
         wrong.push(view)
       }
@@ -144,26 +151,34 @@ fn question_with_answer(
   answer: Size,
   edit rng: Rng,
 ) -> Question? {
+  proved require boxes.size == 4, answer < 4
+  claim if result is some(question) {
+    question.decoration.solid == first.solid and question.seed == seed and question.level == :hard
+  }
+
   for _ in 0..arrangement_tries {
     decoration = first.rearranged_to_show(boxes[answer], edit rng)
     choices = choices_with_answer(decoration, boxes, answer) else continue
-    net = find_hard_net(decoration, choices, edit rng) else continue
+    cuts = find_hard_cuts(decoration, choices, edit rng) else continue
+    net = unfold(decoration.solid, cuts) else panic("only cuts that unfold are listed")
     return Question { seed, level: :hard, decoration, net, choices, answer }
   }
 
   none
 }
 
-// Passes over a net on which one box's faces have more cut edges than another's. A false box needs
-// spare ones, so counting them would hint at the answer.
-fn find_hard_net(decoration: Decoration, choices: [Choice], edit rng: Rng) -> Net? {
-  nets = every_net(decoration.solid)
-  for at in shuffled_positions(nets.size, edit rng) {
-    net = nets[at]
-    cut_count = on_paper.cut_count(decoration, net, choices[0].view)
-    if choices.all(choice => on_paper.cut_count(decoration, net, choice.view) == cut_count)
-        and is_hard(decoration, net, choices) {
-      return net
+// Passes over cuts that give one box's faces more cut edges than another's. A false box needs spare
+// ones, so counting them would hint at the answer.
+fn find_hard_cuts(decoration: Decoration, choices: [Choice], edit rng: Rng) -> List<Size>? {
+  claim if result is some(cuts) { is_hard(decoration, cuts, choices) }
+
+  sets = cut_sets(decoration.solid)
+  for at in shuffled_positions(sets.size, edit rng) {
+    cuts = sets[at]
+    cut_count = on_paper.cut_count(decoration, cuts, choices[0].view)
+    if choices.all(choice => on_paper.cut_count(decoration, cuts, choice.view) == cut_count)
+        and is_hard(decoration, cuts, choices) {
+      return cuts
     }
   }
 
@@ -172,8 +187,18 @@ fn find_hard_net(decoration: Decoration, choices: [Choice], edit rng: Rng) -> Ne
 
 // Returns none unless the answer is a true view, and each other box is false by one swap or turn.
 fn choices_with_answer(decoration: Decoration, boxes: [View], answer: Size) -> List<Choice>? {
+  claim if result is some(choices) {
+    choices.size == boxes.size and every at, choice in choices {
+      is_as_reported(decoration, choice)
+        and is_possible(decoration, choice.view) == (at == answer)
+        and (choice.flaw is none) == (at == answer)
+    }
+  }
+
   var choices = List<Choice>()
   for at, box in boxes {
+    invariant choices.size == at
+
     choice = try choice_like(decoration, box)
     if (choice.flaw is none) != (at == answer) { return none }
     choices.push(choice)
@@ -184,6 +209,12 @@ fn choices_with_answer(decoration: Decoration, boxes: [View], answer: Size) -> L
 
 // Finds a true view that looks like this box, or else one that does after a swap or a turn.
 fn choice_like(decoration: Decoration, box: [Picture]) -> Choice? {
+  claim if result is some(choice) {
+    is_as_reported(decoration, choice)
+      and is_possible(decoration, choice.view) == (choice.flaw is none)
+  }
+
+  proof geometry.only_rotations_are_listed(decoration.solid)
   rotations = decoration.solid.shape().rotations
   if rotations.first_where(rotation => decoration.shows(rotation, box)) is some(rotation) {
     return Choice { rotation, flaw: none, view: decoration.view(rotation) }
@@ -202,11 +233,16 @@ fn choice_like(decoration: Decoration, box: [Picture]) -> Choice? {
 
 // Returns the swap or turn that would explain the first face where a box differs from a true view.
 fn first_flaw(decoration: Decoration, rotation: Rotation, box: [Picture]) -> Flaw? {
+  proved require rotation.size == decoration.solid.shape().faces.size
+  claim if result is some(flaw) { is_in_sight(decoration.solid, flaw) }
+
   right = decoration.view(rotation)
-  place = try first_difference(decoration.solid, box, right)
+  place = try first_difference(decoration.solid, right, box)
   face = decoration.face_with(box[place])
   other =
     rotation.find_where(arrival => arrival.face == face) else panic("every face goes somewhere")
-  if other != place { return :swapped(place, other) }
-  :turned(place, (box[place].base - right[place].base).floor_mod(decoration.solid.side_count))
+  steps = (box[place].base - right[place].base).floor_mod(decoration.solid.side_count)
+  if other > place { return :swapped(place, other) }
+  if other == place and steps > 0 { return :turned(place, steps) }
+  none
 }

@@ -60,10 +60,10 @@ test "that holds for the first hundred seeds of each solid" {
 
 test "a question isn't hard if it repeats a box, held another way" {
   question = Question(each(Solid.all), 1, :hard)
-  expect is_hard(question.decoration, question.net, question.choices)
+  expect is_hard(question.decoration, question.net.cuts, question.choices)
   var choices = copy question.choices
   choices[1].view = choices[0].view[1..] + choices[0].view[..1]
-  expect not is_hard(question.decoration, question.net, choices)
+  expect not is_hard(question.decoration, question.net.cuts, choices)
 }
 
 // What a candidate could notice about one box by comparing it with each of the four: the symbols

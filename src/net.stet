@@ -126,22 +126,22 @@ pub fn random_net(solid: Solid, edit rng: Rng) -> Net {
     else panic("cuts that reach every corner without a loop always unfold these solids")
 }
 
-// Returns a net for each set of cuts that unfolds the solid.
-pub fn every_net(solid: Solid) -> [Net] { nets_by_solid[Int(solid)] }
+// Returns each set of cuts that unfolds the solid.
+pub fn cut_sets(solid: Solid) -> [List<Size>] { cut_sets_by_solid[Int(solid)] }
 
-const nets_by_solid = Solid.all.map(solid => find_nets(solid))
+const cut_sets_by_solid = Solid.all.map(solid => find_cut_sets(solid))
 
-fn find_nets(solid: Solid) -> List<Net> {
+fn find_cut_sets(solid: Solid) -> List<List<Size>> {
   edges = List.filled_by(solid.shape().edges.size, edge => Size(edge))
-  var nets = List<Net>()
+  var found = List<List<Size>>()
   for chosen in 0..(1 << edges.size) {
     // To reach every corner without a loop takes one cut fewer than there are corners.
     if u64(chosen).count_ones() != solid.shape().corners.size - 1 { continue }
     cuts = edges.filter(edge => ((chosen >> edge) & 1) == 1)
-    if unfold(solid, cuts) is some(net) { nets.push(net) }
+    if unfold(solid, cuts) is not none { found.push(cuts) }
   }
 
-  nets
+  found
 }
 
 // The cuts have to reach every corner for the solid to lie flat, and a loop would cut a piece off.

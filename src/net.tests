@@ -38,9 +38,9 @@ test count_nets {
   :octahedron  => (384, 11)
 }
 
-test "the list of nets misses no set of cuts that unfolds" {
+test "the list of cuts has every set that unfolds, and no other" {
   solid = each(Solid.all)
-  expect every_net(solid).map(net => copy net.cuts) == all_nets(solid).map(net => copy net.cuts)
+  expect cut_sets(solid) == all_nets(solid).map(net => copy net.cuts)
 }
 
 fn flat_ends(net: Net, side: Side) -> (GridPoint, GridPoint) {

@@ -1,72 +1,75 @@
 // What a candidate can tell about a box from the flat pattern, without folding it.
 import ./decoration { Decoration }
-import ./net { Net }
-import ./solid { Arrival, Rotation, Side }
+import ./solid { Arrival, Rotation, Side, Solid }
 import ./symbol { Picture }
 
 // Whether the view's faces can all be matched at once with the pattern's, so that each two that
 // touch in the box could touch like that, for all that the flat pattern shows.
-pub fn passes(decoration: Decoration, net: Net, view: [Picture]) -> Bool {
+pub fn passes(decoration: Decoration, cuts: [Size], view: [Picture]) -> Bool {
   var matching = List<Arrival>()
-  complete(decoration, net, view, edit matching)
+  complete(decoration, cuts, view, edit matching)
 }
 
 // A matching says how the pattern's face has been turned to look like each of the view's. It's like
 // the start of a rotation, but needn't hold together. A symmetric symbol has several turns to try.
-fn complete(decoration: Decoration, net: Net, view: [Picture], edit matching: Rotation) -> Bool {
-  shown = view.get(matching.size) else return fits_together(net, matching)
+fn complete(
+  decoration: Decoration,
+  cuts: [Size],
+  view: [Picture],
+  edit matching: Rotation,
+) -> Bool {
+  shown = view.get(matching.size) else return fits_together(decoration.solid, cuts, matching)
   face = decoration.face_with(shown)
-  for shift in 0..net.solid.side_count {
+  for shift in 0..decoration.solid.side_count {
     arrival = Arrival { face, shift }
-    if not shown.looks_like(decoration.picture(arrival), net.solid.side_count) { continue }
+    if not shown.looks_like(decoration.picture(arrival), decoration.solid.side_count) { continue }
     matching.push(arrival)
-    if complete(decoration, net, view, edit matching) { return true }
+    if complete(decoration, cuts, view, edit matching) { return true }
     _ = matching.pop()
   }
 
   false
 }
 
-fn fits_together(net: Net, matching: Rotation) -> Bool {
-  solid = net.solid
+fn fits_together(solid: Solid, cuts: [Size], matching: Rotation) -> Bool {
   for edge in solid.shape().edges {
     if not solid.shows_edge(edge) { continue }
     (a, b) = (solid.side_at(matching, edge.first), solid.side_at(matching, edge.second))
-    if not may_touch(net, a, b) { return false }
+    if not may_touch(solid, cuts, a, b) { return false }
   }
 
   true
 }
 
 // Faces that a fold joins have to touch by that fold. Any others have to touch by cut edges.
-fn may_touch(net: Net, a: Side, b: Side) -> Bool {
-  shape = net.solid.shape()
-  if fold_between(net, a.face, b.face) is some(fold) {
+fn may_touch(solid: Solid, cuts: [Size], a: Side, b: Side) -> Bool {
+  shape = solid.shape()
+  if fold_between(solid, cuts, a.face, b.face) is some(fold) {
     return shape.edge_at(a) == fold and shape.edge_at(b) == fold
   }
 
-  net.cuts.has(shape.edge_at(a)) and net.cuts.has(shape.edge_at(b))
+  cuts.has(shape.edge_at(a)) and cuts.has(shape.edge_at(b))
 }
 
 // Counts the pairs of faces that touch in the view, and that no fold joins.
-pub fn unjoined_count(decoration: Decoration, net: Net, view: [Picture]) -> Int {
-  net.solid.shape().edges.count(edge => {
-    if not net.solid.shows_edge(edge) { return false }
+pub fn unjoined_count(decoration: Decoration, cuts: [Size], view: [Picture]) -> Int {
+  decoration.solid.shape().edges.count(edge => {
+    if not decoration.solid.shows_edge(edge) { return false }
     (a, b) = (view[edge.first.face], view[edge.second.face])
-    fold_between(net, decoration.face_with(a), decoration.face_with(b)) is none
+    fold_between(decoration.solid, cuts, decoration.face_with(a), decoration.face_with(b)) is none
   })
 }
 
 // Counts the cut edges around each of the view's faces on the pattern.
-pub fn cut_count(decoration: Decoration, net: Net, view: [Picture]) -> Int {
-  edges = net.solid.shape().edges
+pub fn cut_count(decoration: Decoration, cuts: [Size], view: [Picture]) -> Int {
+  edges = decoration.solid.shape().edges
   view.sum(picture => {
     face = decoration.face_with(picture)
-    net.cuts.count(cut => edges[cut].first.face == face or edges[cut].second.face == face)
+    cuts.count(cut => edges[cut].first.face == face or edges[cut].second.face == face)
   })
 }
 
-fn fold_between(net: Net, a: Size, b: Size) -> Size? {
-  edge = try net.solid.shape().edge_between(a, b)
-  if net.cuts.has(edge) { none } else { edge }
+fn fold_between(solid: Solid, cuts: [Size], a: Size, b: Size) -> Size? {
+  edge = try solid.shape().edge_between(a, b)
+  if cuts.has(edge) { none } else { edge }
 }

@@ -11,10 +11,10 @@ test "a box passes just when its ink does, and the true box always passes" {
     pattern = paper.read_faces(drawing, "pattern")
     for at, choice in question.choices {
       box = paper.read_faces(drawing, "choice-{letters[at]}")
-      is_passed = passes(question.decoration, question.net, choice.view)
+      is_passed = passes(question.decoration, question.net.cuts, choice.view)
       expect is_passed == paper.passes_on_paper(pattern, box)
       expect is_passed or at != question.answer
-      expect unjoined_count(question.decoration, question.net, choice.view)
+      expect unjoined_count(question.decoration, question.net.cuts, choice.view)
         == paper.count_unjoined(pattern, box)
     }
   }
@@ -23,7 +23,8 @@ test "a box passes just when its ink does, and the true box always passes" {
 // The share of standard questions whose false boxes can all be ruled out without folding.
 fn percent_solved_on_paper(solid: Solid) -> Int {
   solved = List.filled_by(1500, seed => Question(solid, seed)).count(question => {
-    question.choices.count(choice => passes(question.decoration, question.net, choice.view)) == 1
+    question.choices.count(choice => passes(question.decoration, question.net.cuts, choice.view))
+      == 1
   })
 
   (solved + 7) / 15

@@ -4,7 +4,7 @@ part hard
 import random { Rng }
 import ./decoration { Decoration, View, decorate, is_possible }
 import ./geometry { is_rotation }
-import ./net { Net, every_net, random_net }
+import ./net { Net, cut_sets, random_net, unfold }
 import ./on_paper
 import ./solid { Arrival, Edge, Rotation, Solid }
 import ./symbol { Picture }
@@ -38,7 +38,7 @@ pub type Question {
   claim every at, choice in @choices { (choice.flaw is none) == (at == @answer) }
   // Each box differs from a true view of the solid by its flaw, and by nothing else.
   claim every choice in @choices { is_as_reported(@decoration, choice) }
-  claim if @level is :hard { is_hard(@decoration, @net, @choices) }
+  claim if @level is :hard { is_hard(@decoration, @net.cuts, @choices) }
 
 pub spec fn is_as_reported(decoration: Decoration, choice: Choice) -> Bool {
   is_rotation(decoration.solid, choice.rotation)
