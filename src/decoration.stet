@@ -109,16 +109,48 @@ pub fn Decoration.can_show(self, view: [Picture]) -> Bool {
 }
 
 // Whether the solid can be held so that the two faces along this edge look like the view's.
+pub spec fn is_edge_possible(decoration: Decoration, view: [Picture], edge: Edge) -> Bool {
+  any rotation: Rotation {
+    is_rotation(decoration.solid, rotation)
+      and is_seen_at(decoration, rotation, view, edge.first.face)
+      and is_seen_at(decoration, rotation, view, edge.second.face)
+  }
+}
+
+spec fn is_seen_at(
+  decoration: Decoration,
+  rotation: [Arrival],
+  view: [Picture],
+  place: Int,
+) -> Bool {
+  shown = view.get(place) else return false
+  arrival = rotation.get(place) else return false
+  arrival.face < decoration.pictures.size
+    and shown.looks_like(decoration.picture(arrival), decoration.solid.side_count)
+}
+
 pub fn Decoration.can_show_edge(self, view: [Picture], edge: Edge) -> Bool {
-  (a, b) = (edge.first.face, edge.second.face)
+  claim result == is_edge_possible(self, view, edge)
+
+  prove every rotation: Rotation {
+    @solid.shape().rotations.has(rotation) == is_rotation(@solid, rotation)
+  } by {
+    geometry.rotations_are_exact(@solid, rotation)
+  }
+
   for rotation in @solid.shape().rotations {
-    if view[a].looks_like(@picture(rotation[a]), @solid.side_count)
-        and view[b].looks_like(@picture(rotation[b]), @solid.side_count) {
+    if @shows_at(rotation, view, edge.first.face) and @shows_at(rotation, view, edge.second.face) {
       return true
     }
   }
 
   false
+}
+
+fn Decoration.shows_at(self, rotation: Rotation, view: [Picture], place: Size) -> Bool {
+  claim result == is_seen_at(self, rotation, view, place)
+
+  view[place].looks_like(@picture(rotation[place]), @solid.side_count)
 }
 
 pub fn Decoration.shows(self, rotation: Rotation, view: [Picture]) -> Bool {

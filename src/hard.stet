@@ -29,6 +29,10 @@ fn hard_question(solid: Solid, seed: Int) -> Question {
 
 // The ticket's rules for a hard question, beyond those that hold for any question.
 fn is_hard(decoration: Decoration, cuts: [Size], choices: [Choice]) -> Bool {
+  claim if result {
+    every choice in choices { on_paper.has_matching(decoration, cuts, choice.view) }
+  }
+
   first = choices.first() else return false
   unjoined = on_paper.unjoined_count(decoration, cuts, first.view)
   unjoined >= 1
@@ -49,6 +53,8 @@ fn is_hard_choice(decoration: Decoration, cuts: [Size], choice: Choice, unjoined
 // Finds an edge of the view where the true view has a cut, and this box has two faces that can't
 // meet like that. A box may have none, if its faces only go the wrong way around their corner.
 pub fn wrong_edge(decoration: Decoration, cuts: [Size], choice: Choice) -> Edge? {
+  claim if result is some(edge) { not is_edge_possible(decoration, choice.view, edge) }
+
   solid = decoration.solid
   for edge in solid.shape().edges {
     if solid.shows_edge(edge)
@@ -170,7 +176,10 @@ fn question_with_answer(
 // Passes over cuts that give one box's faces more cut edges than another's. A false box needs spare
 // ones, so counting them would hint at the answer.
 fn find_hard_cuts(decoration: Decoration, choices: [Choice], edit rng: Rng) -> List<Size>? {
-  claim if result is some(cuts) { is_hard(decoration, cuts, choices) }
+  claim if result is some(cuts) {
+    is_hard(decoration, cuts, choices)
+      and every choice in choices { on_paper.has_matching(decoration, cuts, choice.view) }
+  }
 
   sets = cut_sets(decoration.solid)
   for at in shuffled_positions(sets.size, edit rng) {

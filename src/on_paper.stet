@@ -1,11 +1,51 @@
 // What a candidate can tell about a box from the flat pattern, without folding it.
-import ./decoration { Decoration }
+import ./decoration { Decoration, is_seen }
 import ./solid { Arrival, Rotation, Side, Solid }
 import ./symbol { Picture }
 
-// Whether the view's faces can all be matched at once with the pattern's, so that each two that
-// touch in the box could touch like that, for all that the flat pattern shows.
+// Whether the view's faces can all be matched at once with the pattern's, by turning them, so that
+// no fold speaks against any two that touch in the box.
+pub spec fn has_matching(decoration: Decoration, cuts: [Size], view: [Picture]) -> Bool {
+  any matching: Rotation {
+    is_seen(decoration, matching, view) and respects_folds(decoration.solid, cuts, matching)
+  }
+}
+
+spec fn respects_folds(solid: Solid, cuts: [Size], matching: [Arrival]) -> Bool {
+  every edge in solid.shape().edges {
+    if edge.first.face < solid.shown_count and edge.second.face < solid.shown_count {
+      sides_respect_folds(
+        solid,
+        cuts,
+        matched(solid, matching, edge.first),
+        matched(solid, matching, edge.second),
+      )
+    }
+  }
+}
+
+// The side of the pattern's face that's at this spot of the box.
+spec fn matched(solid: Solid, matching: [Arrival], spot: Side) -> Side {
+  arrival = matching.get(spot.face) else return spot
+  Side { face: arrival.face, index: (spot.index + arrival.shift) % solid.side_count }
+}
+
+// Any fold that joins the two faces, or lies along either side, is between just these two sides.
+spec fn sides_respect_folds(solid: Solid, cuts: [Size], a: Side, b: Side) -> Bool {
+  every at, fold in solid.shape().edges {
+    cuts.has(at)
+      or (agrees(fold.first, fold.second, a, b) and agrees(fold.second, fold.first, a, b))
+  }
+}
+
+spec fn agrees(from: Side, to: Side, a: Side, b: Side) -> Bool {
+  if from == a or to == b or (from.face == a.face and to.face == b.face) { from == a and to == b }
+}
+
 pub fn passes(decoration: Decoration, cuts: [Size], view: [Picture]) -> Bool {
+  require view.size == decoration.solid.shown_count
+  claim if result { has_matching(decoration, cuts, view) }
+
   var matching = List<Arrival>()
   complete(decoration, cuts, view, edit matching)
 }
@@ -18,6 +58,14 @@ fn complete(
   view: [Picture],
   edit matching: Rotation,
 ) -> Bool {
+  proved require matching.size <= view.size == decoration.solid.shown_count
+  proved require every place, arrival in matching {
+    arrival.face < decoration.pictures.size
+      and view[place].looks_like(decoration.picture(arrival), decoration.solid.side_count)
+  }
+
+  claim if result { has_matching(decoration, cuts, view) } else { matching == old matching }
+
   shown = view.get(matching.size) else return fits_together(decoration.solid, cuts, matching)
   face = decoration.face_with(shown)
   for shift in 0..decoration.solid.side_count {
@@ -32,6 +80,8 @@ fn complete(
 }
 
 fn fits_together(solid: Solid, cuts: [Size], matching: Rotation) -> Bool {
+  claim if result { respects_folds(solid, cuts, matching) }
+
   for edge in solid.shape().edges {
     if not solid.shows_edge(edge) { continue }
     (a, b) = (solid.side_at(matching, edge.first), solid.side_at(matching, edge.second))
@@ -43,6 +93,8 @@ fn fits_together(solid: Solid, cuts: [Size], matching: Rotation) -> Bool {
 
 // Faces that a fold joins have to touch by that fold. Any others have to touch by cut edges.
 fn may_touch(solid: Solid, cuts: [Size], a: Side, b: Side) -> Bool {
+  claim if result { sides_respect_folds(solid, cuts, a, b) }
+
   shape = solid.shape()
   if fold_between(solid, cuts, a.face, b.face) is some(fold) {
     return shape.edge_at(a) == fold and shape.edge_at(b) == fold

@@ -2,7 +2,7 @@
 part hard
 
 import random { Rng }
-import ./decoration { Decoration, View, decorate, is_possible }
+import ./decoration { Decoration, View, decorate, is_edge_possible, is_possible }
 import ./geometry { is_rotation }
 import ./net { Net, cut_sets, random_net, unfold }
 import ./on_paper
@@ -39,6 +39,10 @@ pub type Question {
   // Each box differs from a true view of the solid by its flaw, and by nothing else.
   claim every choice in @choices { is_as_reported(@decoration, choice) }
   claim if @level is :hard { is_hard(@decoration, @net.cuts, @choices) }
+  // No box of a hard question can be ruled out on paper.
+  claim every choice in @choices {
+    if @level is :hard { on_paper.has_matching(@decoration, @net.cuts, choice.view) }
+  }
 
 pub spec fn is_as_reported(decoration: Decoration, choice: Choice) -> Bool {
   is_rotation(decoration.solid, choice.rotation)
