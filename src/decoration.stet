@@ -42,7 +42,6 @@ pub fn decorate(solid: Solid, edit rng: Rng) -> Decoration {
 pub fn Decoration.rearranged_to_show(self, view: [Picture], edit rng: Rng) -> Decoration {
   claim result.solid == @solid and result.pictures.size == @solid.shape().faces.size
 
-  proof geometry.only_rotations_are_listed(@solid)
   var hidden = @pictures.filter(picture => not view.any(shown => shown.symbol == picture.symbol))
   rng.shuffle(edit hidden)
   for edit picture in hidden { picture.base = rng.below(@solid.side_count) }

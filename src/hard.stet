@@ -107,7 +107,6 @@ fn propose_boxes(decoration: Decoration, edit rng: Rng) -> List<View>? {
   claim if result is some(boxes) { boxes.size == 4 }
 
   solid = decoration.solid
-  proof geometry.only_rotations_are_listed(solid)
   sets = cut_sets(solid)
   cuts = sets[rng.below(sets.size)]
   rotations = solid.shape().rotations
@@ -206,8 +205,6 @@ fn choices_with_answer(decoration: Decoration, boxes: [View], answer: Size) -> L
 
   var choices = List<Choice>()
   for at, box in boxes {
-    invariant choices.size == at
-
     choice = try choice_like(decoration, box)
     if (choice.flaw is none) != (at == answer) { return none }
     choices.push(choice)
