@@ -87,6 +87,6 @@ fn hard_seeds(solid: Solid) -> u32 {
 
 test hard_seeds {
   :tetrahedron => 555894918
-  :cube        => 3125491876
-  :octahedron  => 3734906379
+  :cube        => 2132141227
+  :octahedron  => 2827655903
 }

@@ -2,8 +2,9 @@
 import markup
 import vectors { vec2 }
 import ./box_drawing
+import ./decoration { View }
 import ./pattern_drawing
-import ./question { Question }
+import ./question { Choice, Question }
 import ./svg { Font }
 
 pub const width = 840.0
@@ -24,7 +25,9 @@ pub fn picture(question: Question) -> Html {
   for at, choice in question.choices {
     x = margin + 85.0 + 197.0 * F64(at)
     shown = box_drawing.lay_out(solid, vec2(x, 670.0), 180.0)
-    parts.push(box_drawing.draw("choice-{letters[at]}", solid, choice.view, shown))
+    parts.push(
+      box_drawing.draw("choice-{letters[at]}", solid, view_to_draw(question, choice), shown)
+    )
     parts.push(svg.text(vec2(x, 794.0), letters[at], Font {
       size: 24.0,
       weight: :bold,
@@ -33,6 +36,13 @@ pub fn picture(question: Question) -> Html {
   }
 
   svg.document(width, 830.0, title, parts)
+}
+
+// A turn that nobody can see still changes the order of a symbol's points in the source. A hard
+// question's boxes are so alike that this would mark the answer. Standard sheets mustn't change.
+fn view_to_draw(question: Question, choice: Choice) -> View {
+  if question.level is :standard { return choice.view }
+  choice.view.map(picture => picture.simplified(question.decoration.solid.side_count))
 }
 
 // The seed is on both sheets, so that a coach can match a question with its key.

@@ -89,3 +89,21 @@ test "the rest of a sheet never changes, so it can't hint at the answer" (
   expect without_seed_pattern_or_symbols(solid, seed, level)
     == without_seed_pattern_or_symbols(solid, 0, level)
 }
+
+// Otherwise the true box and its turned copy would start a ring or a cross at the same point, and
+// could be picked out in the source without the pattern.
+test "faces of hard boxes that look the same list their points in the same order" {
+  solid = each(Solid.all)
+  for seed in 0..30 {
+    sheet = draw(Question(solid, seed, :hard))
+    boxes = letters.map(letter => paper.read_faces(sheet, "choice-{letter}"))
+    for place in 0..solid.shown_count {
+      faces = boxes.map(box => copy box[place])
+      for a in faces {
+        for b in faces.filter(other => a.matches(other, 0)) {
+          expect paper.is_near(a.ink[0] - a.corner(0), b.ink[0] - b.corner(0))
+        }
+      }
+    }
+  }
+}

@@ -43,6 +43,18 @@ pub fn Picture.turned(self, steps: Int, side_count: SideCount) -> Picture {
 
 pub fn Picture.mirrored(self) -> Picture { Picture { ..self, is_mirrored: not @is_mirrored } }
 
+// Returns the picture that looks like this one, and stands on the first side that it can.
+pub fn Picture.simplified(self, side_count: SideCount) -> Picture {
+  claim result.looks_like(self, side_count)
+
+  for base in 0..@base {
+    earlier = Picture { ..self, base }
+    if earlier.looks_like(self, side_count) { return earlier }
+  }
+
+  self
+}
+
 pub fn Picture.looks_like(self, other: Picture, side_count: SideCount) -> Bool {
   @symbol == other.symbol
     and (@is_mirrored == other.is_mirrored or not @symbol.is_handed)
