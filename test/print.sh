@@ -2,17 +2,19 @@
 # Makes the largest papers with the built program, and has a browser print them.
 set -eu
 
-"$PROGRAM" --questions 100 --solid mixed --level hard --seed 12 --out paper.html --key key.html > printed
+options="--questions 100 --solid mixed --level hard --seed 12"
+"$PROGRAM" $options --out paper.html --key key.html > printed
 test ! -s printed
 
 # The list has the answers that the key has, both on its first page and on each question's.
-"$PROGRAM" --questions 100 --solid mixed --level hard --seed 12 --list | cut -d ' ' -f 1,5 > listed
+"$PROGRAM" $options --list | cut -d ' ' -f 1,5 > listed
 test "$(wc -l < listed)" -eq 100
 sed -n 's|^<li>\([0-9]*\)\. \(.\)</li>$|\1 \2|p' key.html | cmp - listed
 sed -n 's/^<title>Key: the answer is \(.\).*/\1/p' key.html | awk '{ print NR, $0 }' | cmp - listed
 
 # Hard cubes are the slowest to make.
-"$PROGRAM" --questions 100 --level hard --seed 999999999 --list | grep -q '^100 cube hard 999999999100 '
+"$PROGRAM" --questions 100 --level hard --seed 999999999 --list > cubes
+grep -q '^100 cube hard 999999999100 ' cubes
 
 if ! command -v chromium > /dev/null; then
   echo "printing needs chromium" > "$SKIP_FILE"
