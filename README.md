@@ -4,29 +4,43 @@
 octahedron, unfolds it, and draws the flat pattern above four boxes, as SVG. One box can be folded
 from the pattern. The others have two faces swapped, one mirrored or one turned.
 
+In a hard question, no box can be ruled out by comparing it with the flat pattern, so it has to be
+folded. Its false boxes each have a swap or a turn. A paper is up to 100 questions in one HTML file.
+
 The answer key is a second SVG. It numbers the edges that meet, and shows each false box beside the
-true one, with the wrong faces outlined and a few words on how to spot them.
+true one, with the wrong faces outlined and a few words on how to spot them. For a hard question,
+it names a numbered edge where each one goes wrong.
 
 ## Running it
 Build it with `stet release -o out/whichbox`, and then:
 
     out/whichbox > question.svg
     out/whichbox --solid octahedron --seed 7 --out question.svg --key key.svg
-    for n in 1 2 3; do out/whichbox --seed $n -o question$n.svg -k key$n.svg; done
+    out/whichbox --level hard > hard.svg
+    out/whichbox --questions 20 --solid mixed --level mixed --seed 7 -o paper.html -k key.html
+    out/whichbox --questions 20 --solid mixed --level mixed --seed 7 --list
 
 | Option | Meaning |
 |-|-|
-| `--solid NAME` | `cube` (the default), `tetrahedron` or `octahedron` |
-| `--seed N` | Any 64-bit integer, or a random one if it's left out. It's printed on both sheets, so you can make a key later |
-| `-o`, `--out FILE` | Saves the question, instead of printing it |
+| `--solid NAME` | `cube` (the default), `tetrahedron` or `octahedron`. For a paper, `mixed` takes them in that order, in turn |
+| `--level NAME` | `standard` (the default) or `hard`. For a paper, `mixed` makes the first half standard, rounding up, and the rest hard |
+| `--questions N` | Makes a paper of 1 to 100 questions |
+| `--seed N` | Any 64-bit integer, or for a paper 0 to 999,999,999. It's random if it's left out. It's printed on both sheets, so you can make a key later |
+| `-o`, `--out FILE` | Saves the question or paper, instead of printing it |
 | `-k`, `--key FILE` | Saves the answer key |
+| `--list` | Prints only a paper's answers, a line each: number, solid, level, seed and letter. It needs `--questions` and `--seed`, and can't go with `--out` or `--key` |
+
+Question k of a paper with seed S is the single question with seed 1000 × S + k. A browser prints a
+paper on A4 or US Letter, two questions to a page. Its key has a page of all the answers, and then a
+page for each question. Both show the options that make the paper again.
 
 It exits with 1 if it can't write a sheet, and with 2 for a wrong option, such as a `--key` that's
 the question's own file.
 
 ## How it's checked
-The proofs are about a question before it's drawn. They judge whether two pictures look alike by a
-table of each symbol's symmetry, and they say nothing about a run that gives up.
+The proofs are about a question of either level before it's drawn. They judge whether two pictures
+look alike by a table of each symbol's symmetry, and they say nothing about a run that gives up or
+never ends.
 
 **Proved**
 - The list of a solid's rotations has every way to move its faces that keeps its edges together, and
@@ -41,11 +55,21 @@ table of each symbol's symmetry, and they say nothing about a run that gives up.
 - The list that the key numbers its edges from has each cut edge once, and no fold.
 - A turn counts as no change exactly when it's a multiple of the symbol's listed symmetry, and
   mirroring counts as a change only for a symbol that's listed as handed.
+- The check on paper accepts a box only if its faces can all be matched at once with the pattern's,
+  so that each two that touch do so by their fold, or by cut edges if no fold joins them.
+- At the edge that's found for a hard false box, no rotation shows the two faces as the box does.
+  That the key gives that edge's number is only tested.
+- A paper has as many questions as were asked for, each with the seed, solid and level that belong
+  to its number.
 
 **Checked on every run,** with a proof that no question can skip the check
 - No rotation matches a false box.
 - The folds join all of the solid's faces in one piece.
 - No two faces of the pattern lie in the same cell of its grid.
+- Every box of a hard question passes the check on paper.
+- A hard question's boxes have the same number of touching pairs that no fold joins, and at least
+  one. None is mirrored, no cube shows opposite faces, no two are the same, and each false one has a
+  cut edge where it goes wrong. The code of these checks is only tested.
 
 **Only tested**
 - That the tables of corners make regular solids, and that the listed symmetries match the drawn
@@ -53,13 +77,18 @@ table of each symbol's symmetry, and they say nothing about a run that gives up.
 - That each symbol looks like its name. src/portraits.txt draws each under its name, to check by
   eye.
 - That a run never gives up. Every set of cuts is tried, but only some seeds are for the boxes.
-- That a question has one flaw of each kind, and no symbol twice.
+- That the search for a hard question ends. It keeps drawing boxes until four will do.
+- That a standard question has one flaw of each kind, and that no question has a symbol twice.
+- That comparing a hard question's boxes doesn't hint at its answer, and nor does the seed's
+  standard answer. Boxes are kept only if each of the four is the answer to some pattern.
 - That a seed gives what it always has. src/seeds.tests pins the faces, symbols and edge numbers
-  that are drawn for 105 seeds of each solid.
+  that are drawn for 105 standard seeds and 54 hard ones of each solid.
 - That the answer is spread over the four letters, and that only the seed, the pattern and the
-  boxes' symbols change from one question sheet of a solid to the next.
+  boxes' symbols change from one question sheet of a solid and level to the next.
 - All that's drawn or written: the pattern and its dashes, the boxes and their letters, the edge
   numbers, headings, captions and explanations, and that the key shows the sheet's own boxes. For
   these, a model in src/paper.tests reads the finished SVG, folds the pattern in space, and holds it
   against each box.
+- That a paper's file, its key and its list agree, and that the paper's source adds no answer to its
+  question sheets. test/print.sh has Chromium print the longest paper and key, and counts the pages.
 - The options, exit codes and saving of files.
