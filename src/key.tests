@@ -302,6 +302,7 @@ test "all that the key says of a false box is true of its ink" (
 }
 
 test "that holds for the first hundred seeds of each solid" {
+  set_time_limit(120s)
   solid = each(Solid.all)
   level = each(Level.all)
   for seed in 0..100 { check_explanations(solid, seed, level) }
