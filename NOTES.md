@@ -1,12 +1,12 @@
 # Notes
 
 ## Open questions about the spec
-- Is it all right that hard questions vary less than standard ones? The ticket's rules leave few
-  sets of four boxes, and most of those hint at the answer. Only sets that give no hint are used.
-  So hard tetrahedrons all have one outline, and so do hard octahedrons, whose boxes show the same
-  four symbols in different orders. A hard cube's boxes each show at least two symbols that look the
-  same after part of a turn. The other outlines would let a candidate guess about half of their
-  questions without folding. It's best decided before hard seeds are handed out.
+- Is it all right that a paper made with `--answers` doesn't show all the options that make it
+  again? The letters are its answers, which rule 8 keeps out of it. So it shows `--answers SEE-KEY`,
+  and only the key has the letters.
+- Which rule wins if a seed's paper already has one question twice, and both have the wanted
+  letters? The ticket says that they stay, and that no question appears twice. For now they stay.
+  Roughly one in a million papers of 100 hard tetrahedrons has such a pair, whatever its letters.
 
 ## Rules that must always hold
 1. Exactly one of the four boxes can be folded from the pattern, however the solid is held, and it's
@@ -23,7 +23,8 @@
    joins them, and otherwise each by a cut edge.
 8. A paper, its key and its list agree on every question, and the paper's file holds no answer, even
    in its source.
-9. A command from before levels and papers gives the same sheets, byte for byte.
+9. Every command without `--answers` gives the same sheets and lists, byte for byte.
+10. With `--answers`, each question's one true box is at the letter that was asked for.
 
 ## Other rules
 - No symbol is used twice on a solid. Each solid has arrows, lopsided symbols and symmetric ones.
@@ -44,6 +45,11 @@
   The two faces that the false box has there can't meet in the way that it shows.
 - The key numbers only the edges that were cut. Folds are dashed, and have no number.
 - A paper and its key show each question's own sheet, made smaller, with its solid, seed and level.
+- `--answers` never rearranges a question, since its printed seed would then give the wrong key. One
+  that has the wanted letter stays. Any other is replaced by the first that has it, among the seeds
+  of 13 digits or more that end in the same 12 digits. The sheets and the list show that seed.
+- A replacement never has the same four boxes as another question of its paper, in any order and
+  however they're held.
 - Existing files are replaced. The question or paper is written first, and stays if the key can't be
   saved.
 - If `--key` leads to where the question or paper went, whether it was saved or printed, the key
