@@ -4,8 +4,9 @@
 octahedron, unfolds it, and draws the flat pattern above four boxes, as SVG. One box can be folded
 from the pattern. The others have two faces swapped, one mirrored or one turned.
 
-In a hard question, no box can be ruled out by comparing it with the flat pattern, so it has to be
-folded. Its false boxes each have a swap or a turn. A paper is up to 100 questions in one HTML file.
+In a hard question, no box can be ruled out by checking its edges against the flat pattern's folds
+and cuts. Its false boxes each have a swap or a turn. A paper is up to 100 questions in one HTML
+file.
 
 The answer key is a second SVG. It numbers the edges that meet, and shows each false box beside the
 true one, with the wrong faces outlined and a few words on how to spot them. For a hard question,
@@ -36,6 +37,15 @@ page for each question. Both show the options that make the paper again.
 
 It exits with 1 if it can't write a sheet, and with 2 for a wrong option, such as a `--key` that's
 the question's own file.
+
+## Hard questions vary less
+Few sets of four boxes meet the rules for a hard question, and only those that give no hint when
+they're compared with each other are used. So hard tetrahedrons all have one outline, and so do hard
+octahedrons, whose boxes show the same four symbols in different orders. A hard cube's boxes each
+show at least two symbols that look the same after part of a turn.
+
+That has a price. On all 400 hard octahedrons that were tried, the true box was the one whose four
+symbols go around in the opposite order to the pattern's. A candidate who learns that needn't fold.
 
 ## How it's checked
 The proofs are about a question of either level before it's drawn. They judge whether two pictures

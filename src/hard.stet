@@ -1,4 +1,4 @@
-// Makes a hard question, which can't be answered without folding.
+// Makes a hard question, whose boxes can't be ruled out on paper.
 //
 // Boxes that pass on paper have a lot in common, and the true one tends to be the one that the rest
 // are variations of. So the boxes are chosen first, and kept only if each of them could be the

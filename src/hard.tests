@@ -1,3 +1,4 @@
+import ./outline
 import ./paper { Face }
 import ./sheet { letters }
 
@@ -105,8 +106,34 @@ fn percent_guessed(questions: [Question]) -> Int {
   100 * guessed / half
 }
 
+// README.md warns of this shortcut.
+test "a hard octahedron's true box has its symbols in the opposite order to the pattern's" {
+  for seed in 0..400 {
+    question = Question(:octahedron, seed, :hard)
+    drawing = sheet.draw(question)
+    pattern = paper.read_faces(drawing, "pattern")
+    for at, letter in letters {
+      box = paper.read_faces(drawing, "choice-{letter}")
+      printed = colors_around(box.map(shown => copy pattern[paper.find_face(pattern, shown)]))
+      is_opposite = (printed + printed).join(" ").contains(colors_around(box).reversed().join(" "))
+      expect is_opposite == (at == question.answer)
+    }
+  }
+}
+
+// Lists the colors of the faces' symbols, going counterclockwise around their middle on the page.
+fn colors_around(faces: [Face]) -> List<Text> {
+  middle = outline.center(faces.map(face => outline.center(face.corners)))
+  faces
+    .sorted_by(face => {
+      offset = outline.center(face.corners) - middle
+      offset.y.atan2(offset.x)
+    })
+    .map(face => copy face.color)
+}
+
 // The questions are slow to make, so these checks share them.
-test "nothing but folding points to the answer" {
+test "comparing the boxes doesn't point to the answer, and nor does the standard answer" {
   set_time_limit(300s)
   solid = each(Solid.all)
   questions = List.filled_by(800, seed => Question(solid, seed, :hard))

@@ -12,7 +12,7 @@ import ./solid { Solid }
 // Draws a folding question as SVG: a flat pattern, and four boxes of which it can make just one.
 data Options {
   solid: Solids = :cube,  // the solid to unfold; a paper can mix them
-  level: Levels = :standard,  // hard can't be answered without folding; a paper can mix them
+  level: Levels = :standard,  // no hard box can be ruled out edge by edge; a paper can mix them
   questions: QuestionCount?,  // make a paper of this many questions, as HTML
   seed: Int?,  // the same seed gives the same question or paper (default: a random one)
   out: cli.File?,  // save the question or paper here, instead of printing it
