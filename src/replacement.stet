@@ -1,0 +1,37 @@
+// Finds a question to take the place of one whose answer isn't the wanted one.
+//
+// Moving the boxes would be quicker, but the sheet's seed would then give the wrong key. A
+// replacement is an ordinary question, with a seed of its own.
+part of question
+
+// The position of a true box.
+pub type Answer = Int where 0 <= it <= 3
+
+// This is above the seed of any question in a paper, so no two of those share a replacement.
+pub const replacement_step = 1_000_000_000_000
+
+// Returns a question of the same solid and level, that has this answer and repeats none of
+// `others`. Every answer tries the same seeds, so the one that's printed doesn't give it away.
+pub fn Question.replacement(self, answer: Answer, others: [Question]) -> Question {
+  claim result.answer == answer
+  claim result.decoration.solid == @decoration.solid and result.level == @level
+  claim result.seed >= replacement_step and (result.seed - @seed) % replacement_step == 0
+  claim every other in others { not result.repeats(other) }
+
+  var seed = @seed.floor_mod(replacement_step)
+  loop {
+    seed += replacement_step
+    question = Question(@decoration.solid, seed, @level)
+    if question.answer == answer and not others.any(other => question.repeats(other)) {
+      return question
+    }
+  }
+}
+
+// Whether two questions have the same boxes, in any order and however they're held. Now and then,
+// two seeds do.
+pub fn Question.repeats(self, other: Question) -> Bool {
+  solid = @decoration.solid
+  solid == other.decoration.solid
+    and @choices.all(choice => other.choices.any(box => is_same_box(solid, choice.view, box.view)))
+}
