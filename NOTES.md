@@ -6,7 +6,8 @@
   and only the key has the letters.
 - Which rule wins if a seed's paper already has one question twice, and both have the wanted
   letters? The ticket says that they stay, and that no question appears twice. For now they stay.
-  Roughly one in a million papers of 100 hard tetrahedrons has such a pair, whatever its letters.
+  Roughly one in 1,600 papers of 100 hard tetrahedrons has the same pattern and boxes twice, though
+  usually turned and in another order. Both would stay for one card in 16.
 
 ## Rules that must always hold
 1. Exactly one of the four boxes can be folded from the pattern, however the solid is held, and it's

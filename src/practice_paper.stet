@@ -1,5 +1,5 @@
 // A practice paper: a run of questions that one seed gives.
-import ./question { Level, Question }
+import ./question { Answer, Level, Question, replacement_step }
 import ./sheet { letters }
 import ./solid { Solid }
 
@@ -20,12 +20,21 @@ pub table Levels | only: Level? {
 }
 
 // The options that make a paper.
-pub data Plan { count: QuestionCount, solids: Solids, levels: Levels, seed: PaperSeed }
+pub data Plan {
+  count: QuestionCount,
+  solids: Solids,
+  levels: Levels,
+  seed: PaperSeed,
+  answers: List<Answer>? = none,  // Without these, each question keeps the answer that it has.
+} where answers is none or answers?.size == count
 
 // The paper's own file, its key and its list are all made from one of these, so that they agree.
 pub type Paper { pub readonly plan: Plan, pub readonly questions: List<Question> }
   claim @questions.size == @plan.count
   claim every at, question in @questions { is_question_number(@plan, at + 1, question) }
+  claim if @plan.answers is some(answers) {
+    every at, question in @questions { question.answer == answers[at] }
+  }
 
 // Whether a question has the seed, the solid and the level that belong to this number.
 spec fn is_question_number(plan: Plan, number: Int, question: Question) -> Bool {
@@ -38,9 +47,8 @@ spec fn is_question_number(plan: Plan, number: Int, question: Question) -> Bool 
   }
 
   is_hard = plan.levels == :hard or (plan.levels == :mixed and 2 * number > plan.count + 1)
-  question.seed == 1000 * plan.seed + number
-    and is_right_solid
-    and (question.level == :hard) == is_hard
+  seed = if plan.answers is none { question.seed } else { question.seed % replacement_step }
+  seed == 1000 * plan.seed + number and is_right_solid and (question.level == :hard) == is_hard
 }
 
 const mixed_solids = [Solid.cube, :tetrahedron, :octahedron]
@@ -53,6 +61,15 @@ pub fn Paper.new(plan: Plan) -> Paper {
     solid = plan.solids.only else mixed_solids[at % 3]
     level = plan.levels.only else if at < plan.count.ceil_div(2) { Level.standard } else { :hard }
     questions.push(Question(solid, 1000 * plan.seed + at + 1, level))
+  }
+
+  // This comes second, so that a replacement can't repeat a later question that stays.
+  if plan.answers is some(answers) {
+    for at, answer in answers {
+      if questions[at].answer != answer {
+        questions[at] = questions[at].replacement(answer, questions)
+      }
+    }
   }
 
   Paper { plan, questions }
