@@ -6,12 +6,17 @@ import ./sheet { letters }
 
 const style: Html = embed "booklet_style.html"
 
+// A hundred letters don't fit on one line. This is apart from the rest of the style, since files
+// that are made without --answers mustn't change.
+const letters_style: Html = "<style>.options \{ overflow-wrap: anywhere; }</style>\n"
+
 pub fn draw_paper(paper: Paper) -> Text {
   var pages = List<Html>()
   for first in 0..paper.questions.size by 2 {
     var parts = List<Html>()
     if first == 0 {
-      parts.push(header("Practice paper", paper.plan, "<p class=\"name\">Name</p>"))
+      // The letters are the answers. Without the option, though, the line would give the wrong key.
+      parts.push(header("Practice paper", paper.plan, "SEE-KEY", "<p class=\"name\">Name</p>"))
     }
 
     for at in first..min(first + 2, paper.questions.size) {
@@ -21,7 +26,7 @@ pub fn draw_paper(paper: Paper) -> Text {
     pages.push(page(parts))
   }
 
-  document("Practice paper", pages)
+  document("Practice paper", style, pages)
 }
 
 pub fn draw_key(paper: Paper) -> Text {
@@ -32,15 +37,19 @@ pub fn draw_key(paper: Paper) -> Text {
   }
 
   list: Html = "<ul class=\"answers\">\n{answers}</ul>\n"
-  document("Answer key", [page([header("Answer key", paper.plan, ""), list])] + pages)
+  card = paper.questions.map(question => letters[question.answer]).join("")
+  styles: Html = if paper.plan.answers is none { style } else { "{style}{letters_style}" }
+  document("Answer key", styles, [page([header("Answer key", paper.plan, card, ""), list])] + pages)
 }
 
-fn header(title: Str, plan: Plan, extra: Html) -> Html {
+// `answers` is what to show after --answers, if the plan has that option.
+fn header(title: Str, plan: Plan, answers: Str, extra: Html) -> Html {
   options = "--questions {plan.count} --solid {plan.solids.name} --level {plan.levels.name}"
+  chosen = if plan.answers is none { "" } else { " --answers {answers}" }
   """
     <header>
     <h1>{title}</h1>{extra}
-    <p class="options">whichbox {options} --seed {plan.seed}</p>
+    <p class="options">whichbox {options} --seed {plan.seed}{chosen}</p>
     </header>
 
     """
@@ -52,14 +61,14 @@ fn numbered(class: Str, number: Int, picture: Html) -> Html {
 
 fn page(parts: [Html]) -> Html { "<section>\n{parts}</section>\n" }
 
-fn document(title: Str, pages: [Html]) -> Text {
+fn document(title: Str, styles: Html, pages: [Html]) -> Text {
   file: Html = """
     <!doctype html>
     <html lang="en">
     <head>
     <meta charset="utf-8">
     <title>{title}</title>
-    {style}</head>
+    {styles}</head>
     <body>
     {pages}</body>
     </html>

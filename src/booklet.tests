@@ -1,5 +1,7 @@
+import crc { crc32 }
 import ./paper { between }
 import ./practice_paper { Levels, PaperSeed, Solids }
+import ./question { Answer }
 
 fn pages_of(file: Str) -> List<Text> {
   file.split_text("<section>").map(page => page.cut_text("</section>").0.text())[1..]
@@ -22,7 +24,18 @@ test "a paper, its key and its list agree on every question" (
   seed: PaperSeed,
 ) {
   set_time_limit(120s)
-  made = Paper(Plan { count, solids, levels, seed })
+  check_agreement(Paper(Plan { count, solids, levels, seed }))
+}
+
+test "they agree when the answers are chosen too" {
+  set_time_limit(120s)
+  answers: List<Answer> = [0, 1, 2, 3, 3, 0]
+  seed = each(0, 3, 999_999_999)
+  check_agreement(Paper(Plan { count: 6, solids: :mixed, levels: :mixed, seed, answers }))
+}
+
+fn check_agreement(made: Paper) {
+  count = made.plan.count
   pages = pages_of(draw_paper(made))
   key_pages = pages_of(draw_key(made))
   expect pages.size == (count + 1) / 2 and key_pages.size == count + 1
@@ -57,9 +70,22 @@ test "the first pages show the options, and the paper's has a line for a name" {
   expect pages_of(draw_key(made))[0].contains(options)
 }
 
-fn without_sheets_or_seed(seed: PaperSeed) -> Text {
-  made = Paper(Plan { count: 5, solids: :mixed, levels: :mixed, seed })
-  var file = draw_paper(made).replace("--seed {seed}<", "--seed <")
+test "only the key shows the chosen letters" {
+  made = Paper(Plan { count: 3, solids: :cube, levels: :standard, seed: 12, answers: [3, 0, 1] })
+  options = ">whichbox --questions 3 --solid cube --level standard --seed 12 --answers"
+  expect pages_of(draw_paper(made))[0].contains("{options} SEE-KEY<")
+  expect pages_of(draw_key(made))[0].contains("{options} DAB<")
+}
+
+// These sums are from the program as it was before --answers.
+test "a paper and its key haven't changed by a byte, if no answers are chosen" {
+  made = Paper(Plan { count: 6, solids: :mixed, levels: :mixed, seed: 3 })
+  expect crc32(0, draw_paper(made)) == 1687043717 and crc32(0, draw_key(made)) == 3599529356
+}
+
+fn without_sheets_or_seed(seed: PaperSeed, answers: List<Answer>? = none) -> Text {
+  made = Paper(Plan { count: 5, solids: :mixed, levels: :mixed, seed, answers })
+  var file = draw_paper(made).replace("--seed {seed}", "--seed ")
   for question in made.questions { file = file.replace(sheet.draw(question), "") }
   file
 }
@@ -68,6 +94,14 @@ fn without_sheets_or_seed(seed: PaperSeed) -> Text {
 test "the rest of a paper's source never changes, so it holds no answer" (seed: PaperSeed) {
   set_time_limit(120s)
   expect without_sheets_or_seed(seed) == without_sheets_or_seed(0)
+}
+
+type FiveAnswers = [Answer; 5]
+
+test "nor does it change with the chosen answers" (seed: PaperSeed, answers: FiveAnswers) {
+  set_time_limit(120s)
+  expect without_sheets_or_seed(seed, copy answers[..])
+    == without_sheets_or_seed(0, [0, 0, 0, 0, 0])
 }
 
 test "neither file refers to anything outside it" {
