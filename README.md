@@ -20,6 +20,7 @@ Build it with `stet release -o out/whichbox`, and then:
     out/whichbox --level hard > hard.svg
     out/whichbox --questions 20 --solid mixed --level mixed --seed 7 -o paper.html -k key.html
     out/whichbox --questions 20 --solid mixed --level mixed --seed 7 --list
+    out/whichbox --questions 4 --answers BDAC -o paper.html -k key.html
 
 | Option | Meaning |
 |-|-|
@@ -27,6 +28,7 @@ Build it with `stet release -o out/whichbox`, and then:
 | `--level NAME` | `standard` (the default) or `hard`. For a paper, `mixed` makes the first half standard, rounding up, and the rest hard |
 | `--questions N` | Makes a paper of 1 to 100 questions |
 | `--seed N` | Any 64-bit integer, or for a paper 0 to 999,999,999. It's random if it's left out. It's printed on both sheets, so you can make a key later |
+| `--answers LETTERS` | Puts each question's true box at its letter. It takes one of A to D for each question, in either case, with nothing between them |
 | `-o`, `--out FILE` | Saves the question or paper, instead of printing it |
 | `-k`, `--key FILE` | Saves the answer key |
 | `--list` | Prints only a paper's answers, a line each: number, solid, level, seed and letter. It needs `--questions` and `--seed`, and can't go with `--out` or `--key` |
@@ -34,6 +36,11 @@ Build it with `stet release -o out/whichbox`, and then:
 Question k of a paper with seed S is the single question with seed 1000 × S + k. A browser prints a
 paper on A4 or US Letter, two questions to a page. Its key has a page of all the answers, and then a
 page for each question. Both show the options that make the paper again.
+
+With `--answers`, a question that has its letter already stays as it is. Any other is replaced by
+one of the same solid and level, whose longer seed is on its sheet and in the list. So the seed
+beside a question always gives that question's key, with no need for `--answers`. Only the key shows
+the letters among its options, and the paper says `--answers SEE-KEY`.
 
 It exits with 1 if it can't write a sheet, and with 2 for a wrong option, such as a `--key` that's
 the question's own file.

@@ -1,11 +1,11 @@
 // whichbox [--solid SOLID] [--level LEVEL] [--questions N] [--seed N] [--out FILE] [--key FILE]
-//   [--list]
+//   [--answers LETTERS] [--list]
 import cli
 import io
 import ./booklet
 import ./key
 import ./practice_paper { Levels, Paper, PaperSeed, Plan, QuestionCount, Solids }
-import ./question { Level, Question }
+import ./question { Answer, Level, Question }
 import ./sheet
 import ./solid { Solid }
 
@@ -15,6 +15,7 @@ data Options {
   level: Levels = :standard,  // no hard box can be ruled out edge by edge; a paper can mix them
   questions: QuestionCount?,  // make a paper of this many questions, as HTML
   seed: Int?,  // the same seed gives the same question or paper (default: a random one)
+  answers: Text?,  // where the true boxes go: a letter from A to D for each question, as in BDAC
   out: cli.File?,  // save the question or paper here, instead of printing it
   key: cli.File?,  // save the answer key here
   list: Bool,  // print only a paper's answers
@@ -25,6 +26,7 @@ Options is cli.Cli {
   level as "--level",
   questions as "--questions N",
   seed as "--seed N",
+  answers as "--answers LETTERS",
   out as "-o --out FILE",
   key as "-k --key FILE"
 }
@@ -32,7 +34,7 @@ Options is cli.Cli {
 // A random seed is short enough to copy from a printed sheet, and suits a paper too.
 const random_seed_count = 1_000_000_000
 
-type Job = single(Solid, Level, seed: Int) | paper(Plan) | list(Plan)
+type Job = single(Solid, Level, seed: Int, answer: Answer?) | paper(Plan) | list(Plan)
 
 table Misuse      | message: LogLine {
   mixed_solid     | "--solid mixed needs --questions"
@@ -40,6 +42,32 @@ table Misuse      | message: LogLine {
   paper_seed      | "--seed has to be from 0 to 999999999 for a paper"
   incomplete_list | "--list needs --questions and --seed"
   saved_list      | "--list can't go with --out or --key"
+  answer_letter   | "--answers takes only the letters A to D, with nothing between them"
+  answer_count    | "--answers needs one letter for each question"
+}
+
+fn read_answers(text: Str, count: QuestionCount) -> List<Answer> {
+  claim succeeds
+    == (text.size == count and every byte in text.bytes { byte is 'A'..='D' | 'a'..='d' })
+  claim if succeeds {
+    result.size == count and every at, answer in result {
+      text.bytes[at] == 'A' + answer or text.bytes[at] == 'a' + answer
+    }
+  }
+
+  var answers = List<Answer>()
+  for byte in text.bytes {
+    answers.push(match byte {
+      'A' | 'a' => 0
+      'B' | 'b' => 1
+      'C' | 'c' => 2
+      'D' | 'd' => 3
+      else => fail Misuse.answer_letter
+    })
+  }
+
+  if answers.size != count { fail Misuse.answer_count }
+  answers
 }
 
 fn choose_job(options: Options) -> Job {
@@ -48,22 +76,24 @@ fn choose_job(options: Options) -> Job {
     if options.out is not none or options.key is not none { fail Misuse.saved_list }
   }
 
+  answers = options.answers.map(text => read_answers(text, options.questions else 1))
   seed = options.seed else Random.below(random_seed_count)
   count = options.questions else {
     solid = options.solid.only else fail Misuse.mixed_solid
     level = options.level.only else fail Misuse.mixed_level
-    return :single(solid, level, seed)
+    return :single(solid, level, seed, answers?.first())
   }
 
   paper_seed = PaperSeed.of(seed) else fail Misuse.paper_seed
-  plan = Plan { count, solids: options.solid, levels: options.level, seed: paper_seed }
+  plan = Plan { count, solids: options.solid, levels: options.level, seed: paper_seed, answers }
   if options.list { :list(plan) } else { :paper(plan) }
 }
 
 fn run(job: Job, options: Options) {
   match job {
-    :single(solid, level, seed) => {
-      question = Question(solid, seed, level)
+    :single(solid, level, seed, answer) => {
+      var question = Question(solid, seed, level)
+      if answer is some(wanted) { question = question.with_answer(wanted) }
       write_sheets(options, () => sheet.draw(question), () => key.draw(question))
     }
     :paper(plan) => {

@@ -142,3 +142,99 @@ test "a wrong use of a paper's options names the option, and writes nothing" wit
     expect read_file("p") is none and read_file("k") is none
   })
 }
+
+test "--answers changes nothing in a question that has its letter already" with scenarios {
+  with_tool(() => {
+    expect run_command("--questions 4 --seed 7 --answers CDBC --list") == CommandResult {
+      stdout: "1 cube standard 7001 C\n2 cube standard 7002 D\n3 cube standard 7003 B\n4 cube standard 7004 C\n",
+    }
+
+    expect run_command("--questions 6 --solid mixed --level mixed --seed 3 --answers bcBdbb --list")
+      == CommandResult {
+        stdout: """
+          1 cube standard 3001 B
+          2 tetrahedron standard 3002 C
+          3 octahedron standard 3003 B
+          4 cube hard 3004 D
+          5 tetrahedron hard 3005 B
+          6 octahedron hard 3006 B
+
+          """,
+      }
+
+    expect run_command("--solid tetrahedron --seed 1 --answers A --out q.svg --key k.svg")
+      == CommandResult {}
+    expect run_command("--solid tetrahedron --seed 1 --key usual.svg").stdout == read_file("q.svg")
+    expect read_file("k.svg") == read_file("usual.svg")
+  })
+}
+
+// The same command has to give the same paper in later versions too, so don't just update this.
+test "the list has the chosen letters, and the seeds of the replacements" with scenarios {
+  with_tool(() => {
+    expect run_command("--questions 4 --seed 7 --answers BDaC --list") == CommandResult {
+      stdout: """
+        1 cube standard 2000000007001 B
+        2 cube standard 7002 D
+        3 cube standard 1000000007003 A
+        4 cube standard 7004 C
+
+        """,
+    }
+  })
+}
+
+test "a single question has its letter, and its sheet's seed gives its key" with scenarios {
+  letter = each("A", "b", "C", "d")
+  seed = each("", "--seed 1")
+  options = each("--solid cube", "--solid octahedron --level hard")
+  with_tool(() => {
+    printed = run_command("{options} {seed} --answers {letter} --key k.svg").stdout
+    folded = paper.fold(paper.read_faces(printed, "pattern"))
+    expect folded.can_show(paper.read_faces(printed, "choice-{letter.upper_ascii()}"))
+    expect read_file("k.svg")?.contains(">Key: the answer is {letter.upper_ascii()}<") == true
+
+    printed_seed = paper.between(printed, ", seed ", "<").cut(',').0
+    expect run_command("{options} --seed {printed_seed} --key again.svg").stdout == printed
+    expect read_file("again.svg") == read_file("k.svg")
+  })
+}
+
+test "with --answers, the key's options make the paper again, and the paper's give no wrong key"
+    with scenarios {
+  with_tool(() => {
+    printed = run_command("--questions 3 --solid mixed --answers dAb --key k.html").stdout
+    key_file = read_file("k.html") else panic("it was saved")
+    expect key_file.contains("<li>1. D</li>\n<li>2. A</li>\n<li>3. B</li>")
+    expect run_command("{paper.between(key_file, ">whichbox ", "<")} -k again.html").stdout
+      == printed
+    expect read_file("again.html") == key_file
+
+    refused = run_command("{paper.between(printed, ">whichbox ", "<")} -k wrong.html")
+    expect refused.exit_code == 2 and refused.stderr.contains("--answers")
+    expect read_file("wrong.html") is none
+  })
+}
+
+test "wrong letters name --answers, and write nothing" with scenarios {
+  arguments = each(
+    "--questions 4 --seed 7 --answers CDB --list",
+    "--questions 4 --seed 7 --answers CDBE",
+    "--questions 3 --seed 7 --answers C,D",
+    "--seed 1 --answers DD",
+    "--seed 1 --answers ''",
+    "--questions 2 --answers ABC -o p -k k",
+    "--questions 3 --answers 'A B' -o p -k k",
+    "--questions 2 --answers Ä -o p -k k",
+    "--questions 2 --answers -A -o p -k k",
+    "--answers e -o p -k k",
+    "--answers @ -o p -k k",
+    "-o p -k k --answers",
+  )
+
+  with_tool(() => {
+    result = run_command(arguments)
+    expect result.exit_code == 2 and result.stdout == "" and result.stderr.contains("--answers")
+    expect read_file("p") is none and read_file("k") is none
+  })
+}

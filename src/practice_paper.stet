@@ -65,11 +65,7 @@ pub fn Paper.new(plan: Plan) -> Paper {
 
   // This comes second, so that a replacement can't repeat a later question that stays.
   if plan.answers is some(answers) {
-    for at, answer in answers {
-      if questions[at].answer != answer {
-        questions[at] = questions[at].replacement(answer, questions)
-      }
-    }
+    for at, answer in answers { questions[at] = questions[at].with_answer(answer, questions) }
   }
 
   Paper { plan, questions }

@@ -10,6 +10,14 @@ pub type Answer = Int where 0 <= it <= 3
 // This is above the seed of any question in a paper, so no two of those share a replacement.
 pub const replacement_step = 1_000_000_000_000
 
+// Returns this question if it has the wanted answer, and otherwise its replacement.
+pub fn Question.with_answer(self, answer: Answer, others: [Question] = []) -> Question {
+  claim result.answer == answer
+  claim if @answer == answer { result == self }
+
+  if @answer == answer { self } else { @replacement(answer, others) }
+}
+
 // Returns a question of the same solid and level, that has this answer and repeats none of
 // `others`. Every answer tries the same seeds, so the one that's printed doesn't give it away.
 pub fn Question.replacement(self, answer: Answer, others: [Question]) -> Question {
