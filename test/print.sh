@@ -16,6 +16,17 @@ sed -n 's/^<title>Key: the answer is \(.\).*/\1/p' key.html | awk '{ print NR, $
 "$PROGRAM" --questions 100 --level hard --seed 999999999 --list > cubes
 grep -q '^100 cube hard 999999999100 ' cubes
 
+# The widest letters make the key's longest line of options.
+card=$(printf 'DCDD%.0s' $(seq 25))
+options="--questions 100 --solid tetrahedron --level standard --seed 999999999 --answers $card"
+"$PROGRAM" $options --out chosen.html --key chosen-key.html
+test "$(sed -n 's/^<title>Key: the answer is \(.\).*/\1/p' chosen-key.html | tr -d '\n')" = "$card"
+
+# Each replacement takes about four tries, so this is slower still.
+"$PROGRAM" --questions 100 --level hard --seed 999999999 --answers "$card" --list > cubes
+test "$(cut -d ' ' -f 5 cubes | tr -d '\n')" = "$card"
+test "$(cut -d ' ' -f 4 cubes | sort -u | wc -l)" -eq 100
+
 if ! command -v chromium > /dev/null; then
   echo "printing needs chromium" > "$SKIP_FILE"
   exit 0
@@ -38,5 +49,7 @@ check_pages() {
 for size in A4 letter; do
   check_pages paper.html $size 50
   check_pages key.html $size 101
+  check_pages chosen.html $size 50
+  check_pages chosen-key.html $size 101
   check_pages odd.html $size 2
 done
