@@ -40,7 +40,8 @@ page for each question. Both show the options that make the paper again.
 With `--answers`, a question that has its letter already stays as it is. Any other is replaced by
 one of the same solid and level, whose longer seed is on its sheet and in the list. So the seed
 beside a question always gives that question's key, with no need for `--answers`. Only the key shows
-the letters among its options, and the paper says `--answers SEE-KEY`.
+the letters among its options, and the paper says `--answers SEE-KEY`. Finding replacements
+takes up to about five times as long, which is some 12 seconds for 100 hard cubes.
 
 It exits with 1 if it can't write a sheet, and with 2 for a wrong option, such as a `--key` that's
 the question's own file.
@@ -77,7 +78,11 @@ never ends.
 - At the edge that's found for a hard false box, no rotation shows the two faces as the box does.
   That the key gives that edge's number is only tested.
 - A paper has as many questions as were asked for, each with the seed, solid and level that belong
-  to its number.
+  to its number. With `--answers`, that says only what the seed's last 12 digits are.
+- `--answers` accepts exactly the texts with one of A to D for each question, in either case, and
+  reads each as its own position.
+- Given those positions, each question of a paper has its one true box at its own, and so does a
+  single question. Passing them on from the command line is only tested.
 
 **Checked on every run,** with a proof that no question can skip the check
 - No rotation matches a false box.
@@ -87,6 +92,8 @@ never ends.
 - A hard question's boxes have the same number of touching pairs that no fold joins, and at least
   one. None is mirrored, no cube shows opposite faces, no two are the same, and each false one has a
   cut edge where it goes wrong. The code of these checks is only tested.
+- A replacement doesn't have the same boxes as any question that it's compared with. The comparison
+  is only tested, as is that it's made with the whole paper.
 
 **Only tested**
 - That the tables of corners make regular solids, and that the listed symmetries match the drawn
@@ -95,9 +102,12 @@ never ends.
   eye.
 - That a run never gives up. Every set of cuts is tried, but only some seeds are for the boxes.
 - That the search for a hard question ends. It keeps drawing boxes until four will do.
+- That the search for a replacement ends, that its seed doesn't hint at its answer, and that a
+  paper's questions stay if they have their letters already.
 - That a standard question has one flaw of each kind, and that no question has a symbol twice.
 - That comparing a hard question's boxes doesn't hint at its answer, and nor does the seed's
   standard answer. Boxes are kept only if each of the four is the answer to some pattern.
+- The shortcut for hard octahedrons, on 400 seeds.
 - That a seed gives what it always has. src/seeds.tests pins the faces, symbols and edge numbers
   that are drawn for 105 standard seeds and 54 hard ones of each solid.
 - That the answer is spread over the four letters, and that only the seed, the pattern and the
