@@ -83,8 +83,12 @@ test "a paper and its key haven't changed by a byte, if no answers are chosen" {
   expect crc32(0, draw_paper(made)) == 1687043717 and crc32(0, draw_key(made)) == 3599529356
 }
 
-fn without_sheets_or_seed(seed: PaperSeed, answers: List<Answer>? = none) -> Text {
-  made = Paper(Plan { count: 5, solids: :mixed, levels: :mixed, seed, answers })
+fn without_sheets_or_seed(
+  seed: PaperSeed,
+  answers: List<Answer>? = none,
+  levels: Levels = :mixed,
+) -> Text {
+  made = Paper(Plan { count: 5, solids: :mixed, levels, seed, answers })
   var file = draw_paper(made).replace("--seed {seed}", "--seed ")
   for question in made.questions { file = file.replace(sheet.draw(question), "") }
   file
@@ -99,8 +103,15 @@ test "the rest of a paper's source never changes, so it holds no answer" (seed: 
 type FiveAnswers = [Answer; 5]
 
 test "nor does it change with the chosen answers" (seed: PaperSeed, answers: FiveAnswers) {
+  expect without_sheets_or_seed(seed, copy answers[..], :standard)
+    == without_sheets_or_seed(0, [0, 0, 0, 0, 0], :standard)
+}
+
+// Hard cubes are slow to replace, so these get just a few cards.
+test "that holds with hard questions too" {
   set_time_limit(120s)
-  expect without_sheets_or_seed(seed, copy answers[..])
+  answer = each(0..4)
+  expect without_sheets_or_seed(7, [3, 1, 2, answer, 3 - answer])
     == without_sheets_or_seed(0, [0, 0, 0, 0, 0])
 }
 
