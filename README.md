@@ -61,39 +61,35 @@ look alike by a table of each symbol's symmetry, and they say nothing about a ru
 never ends.
 
 **Proved**
-- The list of a solid's rotations has every way to move its faces that keeps its edges together, and
-  nothing else. None of them stretches or mirrors the solid, which the build works out for each.
-- The check of a box accepts it exactly when some rotation gives pictures that look like it.
-- The answer is a true view of the solid. Each false box differs from a true view by the one swap,
-  mirroring or turn that's recorded for it, and by nothing else.
-- The faces that an explanation blames are exactly those that look different from that true view.
-  There's at least one, and the heading says what happened to them. Its sentences are only tested.
-- Each face of the pattern is a square or a triangle of one grid, printed side up, and has a
-  picture. The two sides of every fold lie together.
-- The list that the key numbers its edges from has each cut edge once, and no fold.
-- A turn counts as no change exactly when it's a multiple of the symbol's listed symmetry, and
-  mirroring counts as a change only for a symbol that's listed as handed.
-- The check on paper accepts a box only if its faces can all be matched at once with the pattern's,
-  so that each two that touch do so by their fold, or by cut edges if no fold joins them.
-- At the edge that's found for a hard false box, no rotation shows the two faces as the box does.
-  That the key gives that edge's number is only tested.
-- A paper has as many questions as were asked for, each with the seed, solid and level that belong
-  to its number. With `--answers`, that says only what the seed's last 12 digits are.
-- `--answers` accepts exactly the texts with one of A to D for each question, in either case, and
-  reads each as its own position.
-- Given those positions, each question of a paper has its one true box at its own, and so does a
-  single question. Passing them on from the command line is only tested.
+- The answer is a true view: the folded solid can be held so that it looks like that box. Each false
+  box differs from a true view by one swap, mirroring or turn, and by nothing else.
+- A box is judged against every way to hold the solid, and none of those stretches or mirrors it.
+- Turning or mirroring a symbol counts as no change exactly when the table says that it looks the
+  same afterward.
+- The faces that the key blames in a false box are exactly those that look different from its true
+  view. There's at least one, and the heading says whether they were swapped, mirrored or turned.
+- The pattern has each face once, printed side up and with a picture, on a grid of squares or
+  triangles. The two sides of every fold lie together.
+- The key's list of edges to number has each cut edge once, and no fold.
+- At the edge where a hard false box is found to go wrong, the solid can't show the two faces as the
+  box does. That the edge is in sight, and that the key gives its number, is only tested.
+- A paper has as many questions as were asked for. Each has the right solid, level and seed for its
+  number, though with `--answers` only the seed's last 12 digits are proved.
+- `--answers` accepts one of A to D for each question, in either case, and nothing else. Each
+  question's true box is at its letter. Passing the letters from the code that reads them to the
+  code that makes the questions is only tested.
 
 **Checked on every run,** with a proof that no question can skip the check
-- No rotation matches a false box.
-- The folds join all of the solid's faces in one piece.
-- No two faces of the pattern lie in the same cell of its grid.
-- Every box of a hard question passes the check on paper.
+- No false box can be folded from the pattern, however the solid is held.
+- The pattern is one piece, and doesn't overlap itself.
+- No box of a hard question can be ruled out on paper. Its faces can all be matched at once with the
+  pattern's, so that each two that touch do so by their fold, or by cut edges if no fold joins them.
 - A hard question's boxes have the same number of touching pairs that no fold joins, and at least
   one. None is mirrored, no cube shows opposite faces, no two are the same, and each false one has a
   cut edge where it goes wrong. The code of these checks is only tested.
-- A replacement doesn't have the same boxes as any question that it's compared with. The comparison
-  is only tested, as is that it's made with the whole paper.
+- A replacement doesn't have the same four boxes as a question that it's compared with. That the
+  comparison is right, and covers the whole paper, is only tested. Questions that aren't replaced
+  aren't compared with each other, so on rare occasions a paper has one twice.
 
 **Only tested**
 - That the tables of corners make regular solids, and that the listed symmetries match the drawn
@@ -108,6 +104,7 @@ never ends.
 - That comparing a hard question's boxes doesn't hint at its answer, and nor does the seed's
   standard answer. Boxes are kept only if each of the four is the answer to some pattern.
 - The shortcut for hard octahedrons, on 400 seeds.
+- That the seed beside a question, used by itself, gives that same question and its key.
 - That a seed gives what it always has. src/seeds.tests pins the faces, symbols and edge numbers
   that are drawn for 105 standard seeds and 54 hard ones of each solid.
 - That the answer is spread over the four letters, and that only the seed, the pattern and the
