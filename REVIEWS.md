@@ -38,3 +38,46 @@ NOTES.md names the first two gaps, and I saw each of them happen.
 
 One harmless slip in NOTES.md: a negative seed's replacement doesn't end in the same 12 digits.
 `--seed -1 --answers B` gives seed 1999999999999, which does make that question again.
+
+## 2027-01-07, second review, at 6320c1b
+**No bug found.** I looked where the review above didn't, and didn't fold the questions again.
+
+### What I tried
+- Old sheets. I built 3fd1c75, 6ddd436 and 55dd358, which are from before levels and `--answers`.
+  On 2,046 commands for questions, keys, papers and lists, today's release and development builds
+  gave the same bytes as the old builds that had those options.
+- Ways to answer without folding, on 3,000 questions of each solid and level: by the order, spacing
+  and direction of the symbols, by the symbols that boxes share, and by their order in the source.
+  Two are below. The known shortcut for hard octahedrons held on all 3,000.
+- Whether a letter hints at the next question's, the next paper's or another solid's, and whether
+  the start of a replacement's seed hints at its letter. I saw no sign of either.
+- The layout of 18,000 keys. No edge number hides a symbol or another number, and no explanation
+  reaches the next panel or leaves the sheet. I also looked at each kind of sheet in Chromium, and
+  at the first page of a key with 100 chosen letters.
+- Saving to a hard link, a loop of links, a folder, a private file, an empty or very long name, a
+  name that isn't UTF-8, and a closed standard output. An option where a file's name should be.
+
+### For the owner to decide
+README.md gives a shortcut for hard octahedrons alone, so a coach may trust the other two solids
+too much. These questions meet every listed rule for the hard level, and you've said that hard
+seeds stay, so I don't count either as a bug. Both were measured on the papers of 100 with seeds
+500 to 529.
+
+1. **A hard tetrahedron can nearly always be answered without folding.** Compare the angle between
+   a box's two symbols with their angle on the pattern, and pick the box where it has changed by
+   the nearest to a half turn. Using just the directions as they're printed, that was right for
+   2,804 of 3,000 questions, or 93%.
+
+       whichbox --solid tetrahedron --level hard --seed 26
+
+   The arrow, the F and the note all stand upright on the pattern. Only in box A do two of them
+   point opposite ways, and A is the answer.
+2. **Two of a hard cube's boxes can usually be dropped without folding.** If a fold joins two of a
+   box's faces, keep it only if its three symbols go around in the same order as on the pattern.
+   Otherwise, keep it only if they go the opposite way. That left the true box and one other in
+   2,717 of 3,000 questions, or 91%, so a guess is right about half of the time. It was no help in
+   220, where the three lie in a line, and it dropped the true box in 63.
+
+       whichbox --level hard --seed 500002
+
+   This leaves B and D, and D is the answer.
