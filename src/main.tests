@@ -216,6 +216,18 @@ test "with --answers, the key's options make the paper again, and the paper's gi
   })
 }
 
+test "SEE-KEY is refused with a warning, and both ways back to a lost key" with scenarios {
+  with_tool(() => {
+    options = "--questions 4 --solid cube --level standard --seed 7 --answers SEE-KEY --key k.html"
+    expect run_command(options) == CommandResult {
+      exit_code: 2,
+      stderr: "whichbox: --answers SEE-KEY stands for the paper's letters, and leaving the option off gives the key to other questions. Either type the letters in its place, or make each question's key from its own seed: give just the --solid, --seed and --level that are printed above it, and --key (see --help)\n",
+    }
+
+    expect read_file("k.html") is none
+  })
+}
+
 test "wrong letters name --answers, and write nothing" with scenarios {
   arguments = each(
     "--questions 4 --seed 7 --answers CDB --list",
