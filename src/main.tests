@@ -228,6 +228,46 @@ test "SEE-KEY is refused with a warning, and both ways back to a lost key" with 
   })
 }
 
+// The hard cubes are slow to replace, so the cards are short.
+type ShortCard = List<Answer> where 1 <= it.size <= 3
+
+test "whatever a paper shows, typing it gives the right key or says how to get that" (
+  card: ShortCard,
+  is_chosen: Bool,
+  solids: Solids,
+  levels: Levels,
+  seed: PaperSeed,
+) with scenarios {
+  set_time_limit(120s)
+  letters = card.map(answer => sheet.letters[answer]).join("")
+  plan = "--questions {card.size} --solid {solids.name} --level {levels.name} --seed {seed}"
+  chosen = if is_chosen { " --answers {letters}" } else { "" }
+  with_tool(() => {
+    printed = run_command("{plan}{chosen} --key lost.html").stdout
+    lost = read_file("lost.html") else panic("it was saved")
+
+    options = paper.between(printed, ">whichbox ", "<")
+    typed = run_command("{options} --key found.html")
+    if is_chosen {
+      expect typed.exit_code == 2 and read_file("found.html") is none
+      expect ["other questions", "the letters", "own seed"].all(part => typed.stderr.contains(part))
+      expect run_command("{options.lower_ascii()} --key found.html") == typed
+      _ = run_command("{options.replace("SEE-KEY", letters)} --key found.html")
+    }
+
+    expect read_file("found.html") == lost
+
+    sources = paper.read_labels(printed).filter(label => label.words.contains(", seed "))
+    expect sources.size == card.size
+    for at, source in sources {
+      words = source.words.split_text(", ").list()
+      level = words.get(2) else "standard"
+      _ = run_command("--solid {words[0]} --{words[1]} --level {level} --key one.svg")
+      expect read_file("one.svg") == paper.between(lost, "<h2>Question {at + 1}</h2>\n", "</div>")
+    }
+  })
+}
+
 test "wrong letters name --answers, and write nothing" with scenarios {
   arguments = each(
     "--questions 4 --seed 7 --answers CDB --list",
