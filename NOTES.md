@@ -1,9 +1,6 @@
 # Notes
 
 ## Open questions about the spec
-- Is it all right that a paper made with `--answers` doesn't show all the options that make it
-  again? The letters are its answers, which rule 8 keeps out of it. So it shows `--answers SEE-KEY`,
-  and only the key has the letters.
 - Which rule wins if a seed's paper already has one question twice, and both have the wanted
   letters? The ticket says that they stay, and that no question appears twice. For now they stay.
   Roughly one in 1,600 papers of 100 hard tetrahedrons has the same pattern and boxes twice, though
@@ -51,6 +48,7 @@
   of 13 digits or more that end in the same 12 digits. The sheets and the list show that seed.
 - A replacement never has the same four boxes as another question of its paper, in any order and
   however they're held.
+- `--answers SEE-KEY` is refused in the same words in either case, as the letters take either.
 - Existing files are replaced. The question or paper is written first, and stays if the key can't be
   saved.
 - If `--key` leads to where the question or paper went, whether it was saved or printed, the key

@@ -43,6 +43,12 @@ beside a question always gives that question's key, with no need for `--answers`
 the letters among its options, and the paper says `--answers SEE-KEY`. Finding replacements
 takes up to about five times as long, which is some 12 seconds for 100 hard cubes.
 
+If you lose the key to such a paper, don't leave `--answers` off, since that gives the key to other
+questions. `--answers SEE-KEY` is refused with that warning. Either type the letters in its place,
+or make each question's key from the solid, seed and level that are printed above it:
+
+    out/whichbox --solid cube --seed 2000000007001 --level standard -o question.svg -k key.svg
+
 It exits with 1 if it can't write a sheet, and with 2 for a wrong option, such as a `--key` that's
 the question's own file.
 

@@ -10,13 +10,17 @@ const style: Html = embed "booklet_style.html"
 // that are made without --answers mustn't change.
 const letters_style: Html = "<style>.options \{ overflow-wrap: anywhere; }</style>\n"
 
+// What a paper shows in place of the letters after --answers, which are its answers. Without the
+// option, its line of options would give the wrong key.
+pub const hidden_answers = "SEE-KEY"
+
 pub fn draw_paper(paper: Paper) -> Text {
   var pages = List<Html>()
   for first in 0..paper.questions.size by 2 {
     var parts = List<Html>()
     if first == 0 {
-      // The letters are the answers. Without the option, though, the line would give the wrong key.
-      parts.push(header("Practice paper", paper.plan, "SEE-KEY", "<p class=\"name\">Name</p>"))
+      name: Html = "<p class=\"name\">Name</p>"
+      parts.push(header("Practice paper", paper.plan, hidden_answers, name))
     }
 
     for at in first..min(first + 2, paper.questions.size) {

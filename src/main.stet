@@ -44,6 +44,7 @@ table Misuse      | message: LogLine {
   saved_list      | "--list can't go with --out or --key"
   answer_letter   | "--answers takes only the letters A to D, with nothing between them"
   answer_count    | "--answers needs one letter for each question"
+  hidden_answers  | "--answers SEE-KEY stands for the paper's letters, and leaving the option off gives the key to other questions. Either type the letters in its place, or make each question's key from its own seed: give just the --solid, --seed and --level that are printed above it, and --key"
 }
 
 fn read_answers(text: Str, count: QuestionCount) -> List<Answer> {
@@ -62,6 +63,7 @@ fn read_answers(text: Str, count: QuestionCount) -> List<Answer> {
       'B' | 'b' => 1
       'C' | 'c' => 2
       'D' | 'd' => 3
+      _ if text.equals_no_case_ascii(booklet.hidden_answers) => fail Misuse.hidden_answers
       else => fail Misuse.answer_letter
     })
   }
