@@ -307,3 +307,8 @@ test "that holds for the first hundred seeds of each solid" {
   level = each(Level.all)
   for seed in 0..100 { check_explanations(solid, seed, level) }
 }
+
+test "a clue's order leaves out a face that should be out of sight" {
+  expect paper.read_paragraph(draw(Question(:cube, 8)), "explanation-B")
+    == "The letter F has changed places with the double arrow, and should be out of sight. The double arrow, cross and ring should go clockwise around their corner, in that order."
+}
