@@ -136,7 +136,7 @@ fn flipped(face: Face) -> Face {
   }
 }
 
-// Whether the faces that are drawn counterclockwise really go clockwise around a corner.
+// Whether these faces go clockwise around a corner once the pattern is folded.
 fn really_go_clockwise(key: Str, view: [Face]) -> Bool {
   folded = paper.fold(paper.read_faces(key, "pattern"))
   corners = view.map(shown => {
@@ -215,10 +215,14 @@ fn true_sentences(key: Str, shown: [Face], mended: [Face]) -> List<Text> {
     }
   }
 
-  if shown.size > 2 and really_go_clockwise(key, shown) {
-    names = shown.map(face => symbol_name(face))
-    list = "{names[..names.size - 1].join(", ")} and {names[names.size - 1]}"
-    sentences.push("The {list} should go clockwise around their corner, in that order")
+  // An order has to be the true view's, starting anywhere.
+  for start in 0..mended.size {
+    order = (mended[start..] + mended[..start]).reversed()
+    if order.size > 2 and really_go_clockwise(key, order) {
+      names = order.map(face => symbol_name(face))
+      list = "{names[..names.size - 1].join(", ")} and {names[names.size - 1]}"
+      sentences.push("The {list} should go clockwise around their corner, in that order")
+    }
   }
 
   sentences
@@ -280,6 +284,14 @@ fn check_explanations(solid: Solid, seed: Int, level: Level) {
     expect sentences.size == 2
     expect sentences[0].contains(mistakes[0].change)
     expect allowed.has(sentences[0])
+
+    // However a clue is worded, it never asks for a face that the true view doesn't have.
+    if sentences[1].cut_text(" should ") is (subject, some(_)) {
+      for face in folded.faces.filter(face => subject.contains(symbol_name(face))) {
+        expect mended.any(right => right.color == face.color)
+      }
+    }
+
     match level {
       :standard => {
         expect mistakes[0].clues.any(clue => sentences[1].contains(clue))
