@@ -13,7 +13,8 @@
    and looks the same is the same.
 3. The pattern is one piece, has every face once, and never overlaps itself.
 4. Two edges have the same number in the key exactly when they meet as the pattern is folded.
-5. What the key says about a wrong box is true of the box that's drawn.
+5. All that a key says is true of the boxes that it draws. A clue that gives an order names the
+   faces of the true view beside it.
 6. The same seed, solid and level always give the same question, in later versions too, so that a
    key can be made for an old sheet. The question sheet doesn't give the answer away.
 7. No box of a hard question can be ruled out on paper. Its faces can all be matched at once with

@@ -45,7 +45,7 @@ pub fn explain(question: Question, choice: Choice, flaw: Flaw) -> Explanation {
       ending = if is_hidden { ", and should be out of sight" } else { "" }
       change = "The {name(view[place])} has changed places with the {name(displaced)}{ending}."
       clue = match question.level {
-        :standard => swap_clue(question, view)
+        :standard => swap_clue(question, choice)
         :hard => edge_clue(question, choice)
       }
 
@@ -127,8 +127,9 @@ fn turn_clue(question: Question, view: [Picture], place: Size) -> Text {
   "See how it sits against {edge}, where it meets the {name(neighbor)}."
 }
 
-fn swap_clue(question: Question, view: [Picture]) -> Text {
+fn swap_clue(question: Question, choice: Choice) -> Text {
   solid = question.decoration.solid
+  view = choice.view
   for place, picture in view {
     neighbor = view[(place + 1) % view.size]
     pair = "The {name(picture)} and the {name(neighbor)}"
@@ -142,8 +143,14 @@ fn swap_clue(question: Question, view: [Picture]) -> Text {
     }
   }
 
-  // These faces do surround a corner, so the swap has reversed their order.
-  names = view.map(picture => name(picture))
+  // These faces do surround a corner, but in the other order, and it needn't be the true view's.
+  order_clue(question.decoration.view(choice.rotation), view[0])
+}
+
+// Lists a true view's faces, from `first` if it's one of them. A view goes counterclockwise.
+fn order_clue(right: [Picture], first: Picture) -> Text {
+  start = right.find_where(picture => picture.symbol == first.symbol) else 0
+  names = List.filled_by(right.size, step => name(right[(start - step).floor_mod(right.size)]))
   list = "{names[..names.size - 1].join(", ")} and {names[names.size - 1]}"
   "The {list} should go clockwise around their corner, in that order."
 }

@@ -324,3 +324,17 @@ test "a clue's order leaves out a face that should be out of sight" {
   expect paper.read_paragraph(draw(Question(:cube, 8)), "explanation-B")
     == "The letter F has changed places with the double arrow, and should be out of sight. The double arrow, cross and ring should go clockwise around their corner, in that order."
 }
+
+// These are from the program as it was when a clue took its order from the false box.
+test "the order for a swap of two faces in sight hasn't changed" {
+  (solid, seed, order) = each(
+    (Solid.cube, 3, "The cross, heart and double arrow"),
+    (Solid.cube, 5, "The musical note, letter J and double arrow"),
+    (Solid.octahedron, 7, "The heart, letter F, ring and letter J"),
+    (Solid.octahedron, 15, "The letter R, lightning bolt, bent arrow and double arrow"),
+  )
+
+  key = draw(Question(solid, seed))
+  texts = letters.map(letter => paper.read_paragraph(key, "explanation-{letter}"))
+  expect texts.any(text => text.contains("{order} should go clockwise"))
+}
