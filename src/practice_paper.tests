@@ -53,7 +53,7 @@ test "no question appears twice in the longest paper, even if all have one answe
   plan = Plan { count: 100, solids: :tetrahedron, levels: :standard, seed: 999_999_999, answers }
   questions = Paper(plan).questions
   expect Set.of(questions.map(question => question.seed)).size == 100
-  expect questions.all(question => questions.count(other => question.repeats(other)) == 1)
+  expect questions.all(question => questions.count(other => question.has_boxes_of(other)) == 1)
 }
 
 // In each of these, the first seed with the wanted answer has the same boxes as a question that
@@ -62,11 +62,11 @@ test "a replacement doesn't repeat a question that stays" {
   (seed, replaced, answer, kept) = each((8, 30, 2, 10), (809, 5, 1, 34))
   plan = Plan { count: 35, solids: :tetrahedron, levels: :hard, seed }
   usual = Paper(plan).questions
-  expect usual[replaced].replacement(answer, []).repeats(usual[kept])
+  expect usual[replaced].replacement(answer, []).has_boxes_of(usual[kept])
 
   var answers: List<Answer> = usual.map(question => question.answer)
   answers[replaced] = answer
   chosen = Paper(Plan { ..plan, answers }).questions
   expect chosen[kept].seed == usual[kept].seed
-  expect chosen[replaced].answer == answer and not chosen[replaced].repeats(chosen[kept])
+  expect chosen[replaced].answer == answer and not chosen[replaced].has_boxes_of(chosen[kept])
 }

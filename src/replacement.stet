@@ -18,19 +18,19 @@ pub fn Question.with_answer(self, answer: Answer, others: [Question] = []) -> Qu
   if @answer == answer { self } else { @replacement(answer, others) }
 }
 
-// Returns a question of the same solid and level, that has this answer and repeats none of
+// Returns a question of the same solid and level, that has this answer and the boxes of none of
 // `others`. Every answer tries the same seeds, so the one that's printed doesn't give it away.
 pub fn Question.replacement(self, answer: Answer, others: [Question]) -> Question {
   claim result.answer == answer
   claim result.decoration.solid == @decoration.solid and result.level == @level
   claim result.seed >= replacement_step and (result.seed - @seed) % replacement_step == 0
-  claim every other in others { not result.repeats(other) }
+  claim every other in others { not result.has_boxes_of(other) }
 
   var seed = @seed.floor_mod(replacement_step)
   loop {
     seed += replacement_step
     question = Question(@decoration.solid, seed, @level)
-    if question.answer == answer and not others.any(other => question.repeats(other)) {
+    if question.answer == answer and not others.any(other => question.has_boxes_of(other)) {
       return question
     }
   }
@@ -38,7 +38,7 @@ pub fn Question.replacement(self, answer: Answer, others: [Question]) -> Questio
 
 // Whether two questions have the same boxes, in any order and however they're held. Now and then,
 // two seeds do.
-pub fn Question.repeats(self, other: Question) -> Bool {
+pub fn Question.has_boxes_of(self, other: Question) -> Bool {
   solid = @decoration.solid
   solid == other.decoration.solid
     and @choices.all(choice => other.choices.any(box => is_same_box(solid, choice.view, box.view)))

@@ -27,9 +27,9 @@ test "the smallest and largest seeds have replacements" {
 // These two have the same pattern, and the same boxes in another order.
 test "two seeds can give one question" {
   (first, twin) = (Question(:tetrahedron, 609091, :hard), Question(:tetrahedron, 876064, :hard))
-  expect first.repeats(twin) and twin.repeats(first)
-  expect not first.repeats(Question(:tetrahedron, 609092, :hard))
-  expect not first.repeats(Question(:cube, 609091))
+  expect first.has_boxes_of(twin) and twin.has_boxes_of(first)
+  expect not first.has_boxes_of(Question(:tetrahedron, 609092, :hard))
+  expect not first.has_boxes_of(Question(:cube, 609091))
 }
 
 test "a question that's already taken is passed over" {
