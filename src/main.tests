@@ -290,3 +290,71 @@ test "wrong letters name --answers, and write nothing" with scenarios {
     expect read_file("p") is none and read_file("k") is none
   })
 }
+
+// Returns the list of a hard paper with these letters, whose questions stay unless they're given
+// another seed.
+fn hard_list(solid: Str, seed: Int, card: Str, replaced: [(Int, Int)] = []) -> Text {
+  var list = ""
+  for at, letter in card.char_list() {
+    own_seed =
+      replaced.first_where(((number, _)) => number == at + 1)?.1 else (1000 * seed + at + 1)
+    list.add("{at + 1} {solid} hard {own_seed} {letter}\n")
+  }
+
+  list
+}
+
+// Questions 47 and 54 of this paper are the same, and these are the letters that it has.
+const repeating_paper = "--questions 54 --solid tetrahedron --level hard --seed 1588"
+const repeating_card = "BAAAADCCAADBBADAAAADDACDADCBBBACADCDDDDCBCDDDADDDDDDCB"
+
+test "with --answers, the later of two same questions is replaced" with scenarios {
+  (seed, card, replaced) = each(
+    (1588, repeating_card, (54, 1000001588054)),
+    // The patterns of questions 2 and 87 are turned differently on the page.
+    (
+      2167,
+      "DABBBCCBCDABCCCCCABBADCCDDACBBCBACCACCAACACAABCCBAABBDCDCDBDCAAAACCAADCBADDBADDACCCCBAB",
+      (87, 4000002167087),
+    ),
+  )
+
+  options = "--questions {card.size} --solid tetrahedron --level hard --seed {seed}"
+  with_tool(() => {
+    expect run_command("{options} --answers {card} --list")
+      == CommandResult { stdout: hard_list("tetrahedron", seed, card, [replaced]) }
+  })
+}
+
+test "the later one stays if the earlier is replaced for its letter" with scenarios {
+  card = "BAAAADCCAADBBADAAAADDACDADCBBBACADCDDDDCBCDDDAADDDDDCB"
+  with_tool(() => {
+    expect run_command("{repeating_paper} --answers {card} --list")
+      == CommandResult { stdout: hard_list("tetrahedron", 1588, card, [(47, 1000001588047)]) }
+  })
+}
+
+// Questions 23 and 32 have the same boxes, under different patterns.
+test "questions that only share their boxes stay, with no warning" with scenarios {
+  card = "BDBBCDDADCDBDDCBACBBAABAAABDABCB"
+  chosen = each("", "--answers {card}")
+  with_tool(() => {
+    expect run_command("--questions 32 --solid cube --level hard --seed 0 {chosen} --list")
+      == CommandResult { stdout: hard_list("cube", 0, card) }
+  })
+}
+
+test "without --answers both stay, and the coach is told" with scenarios {
+  stderr = "whichbox: questions 47 and 54 are the same, so try another --seed\n"
+  with_tool(() => {
+    expect run_command("{repeating_paper} --list")
+      == CommandResult { stdout: hard_list("tetrahedron", 1588, repeating_card), stderr }
+    expect run_command("{repeating_paper} -o p.html -k k.html") == CommandResult { stderr }
+    printed = read_file("p.html") else panic("it was saved")
+    expect printed.contains("seed 1588047,") and printed.contains("seed 1588054,")
+    expect run_command(repeating_paper) == CommandResult { stdout: printed, stderr }
+
+    // The paper is saved even if its key can't be, so the warning mustn't be lost with that.
+    expect run_command("{repeating_paper} -o p.html -k nowhere/k.html").stderr.starts_with(stderr)
+  })
+}
