@@ -116,16 +116,33 @@ pub fn Face.shared_side(self, other: Face) -> (Int, Int)? {
 // Whether the two have the same ink, if this face's first corner is laid on the other's `shift`.
 pub fn Face.matches(self, other: Face, shift: Int) -> Bool {
   if @color != other.color or @ink.size != other.ink.size { return false }
+  @carry(@ink, other, shift).all(a => other.ink.any(b => is_near(a, b)))
+}
+
+// Moves points along with this face, as its first corner is laid on the other's `shift`.
+fn Face.carry(self, points: [Point], other: Face, shift: Int) -> List<Point> {
   (u, v) = (@corner(1) - @corner(0), @corner(2) - @corner(0))
   origin = other.corner(shift)
-  moved = @ink.map(point => {
+  points.map(point => {
     offset = point - @corner(0)
     origin
       + (other.corner(shift + 1) - origin).scale(offset.cross(v) / u.cross(v))
       + (other.corner(shift + 2) - origin).scale(u.cross(offset) / u.cross(v))
   })
+}
 
-  moved.all(a => other.ink.any(b => is_near(a, b)))
+// Whether one pattern can be laid on another, printed side up, so that all of their ink agrees.
+pub fn is_same_pattern(a: [Face], b: [Face]) -> Bool {
+  below = b.first_where(face => face.color == a[0].color) else return false
+  List.filled_by(below.corners.size, shift => shift).any(shift => {
+    a.all(face => {
+      moved = a[0].carry(face.corners + face.ink, below, shift)
+      b.any(other => {
+        points = other.corners + other.ink
+        other.color == face.color and moved.all(p => points.any(q => is_near(p, q)))
+      })
+    })
+  })
 }
 
 // `space` has the corners of each face, after folding.

@@ -35,6 +35,12 @@ pub type Paper { pub readonly plan: Plan, pub readonly questions: List<Question>
   claim if @plan.answers is some(answers) {
     every at, question in @questions { question.answer == answers[at] }
   }
+  // With chosen answers, no question comes twice.
+  claim if @plan.answers is not none {
+    every later, question in @questions {
+      every earlier in 0..later { not question.is_same_as(@questions[earlier]) }
+    }
+  }
 
 // Whether a question has the seed, the solid and the level that belong to this number.
 spec fn is_question_number(plan: Plan, number: Int, question: Question) -> Bool {

@@ -1,5 +1,5 @@
 // Makes a question: a pattern, one true view of the folded solid, and three false ones.
-part hard, replacement
+part comparison, hard, replacement
 
 import random { Rng }
 import ./decoration { Decoration, View, decorate, is_edge_possible, is_possible }

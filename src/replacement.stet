@@ -35,11 +35,3 @@ pub fn Question.replacement(self, answer: Answer, others: [Question]) -> Questio
     }
   }
 }
-
-// Whether two questions have the same boxes, in any order and however they're held. Now and then,
-// two seeds do.
-pub fn Question.has_boxes_of(self, other: Question) -> Bool {
-  solid = @decoration.solid
-  solid == other.decoration.solid
-    and @choices.all(choice => other.choices.any(box => is_same_box(solid, choice.view, box.view)))
-}

@@ -24,14 +24,6 @@ test "the smallest and largest seeds have replacements" {
   expect Question(:cube, seed).replacement(answer, []).answer == answer
 }
 
-// These two have the same pattern, and the same boxes in another order.
-test "two seeds can give one question" {
-  (first, twin) = (Question(:tetrahedron, 609091, :hard), Question(:tetrahedron, 876064, :hard))
-  expect first.has_boxes_of(twin) and twin.has_boxes_of(first)
-  expect not first.has_boxes_of(Question(:tetrahedron, 609092, :hard))
-  expect not first.has_boxes_of(Question(:cube, 609091))
-}
-
 test "a question that's already taken is passed over" {
   first = Question(each(Solid.all), 1)
   usual = first.replacement(0, [])
