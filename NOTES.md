@@ -1,10 +1,7 @@
 # Notes
 
 ## Open questions about the spec
-- Which rule wins if a seed's paper already has one question twice, and both have the wanted
-  letters? The ticket says that they stay, and that no question appears twice. For now they stay.
-  Roughly one in 1,600 papers of 100 hard tetrahedrons has the same pattern and boxes twice, though
-  usually turned and in another order. Both would stay for one card in 16.
+None.
 
 ## Rules that must always hold
 1. Exactly one of the four boxes can be folded from the pattern, however the solid is held, and it's
@@ -24,6 +21,7 @@
    in its source.
 9. Every command without `--answers` gives the same sheets and lists, byte for byte.
 10. With `--answers`, each question's one true box is at the letter that was asked for.
+11. With `--answers`, no paper has a question twice. Without it, the coach is told of every repeat.
 
 ## Other rules
 - No symbol is used twice on a solid. Each solid has arrows, lopsided symbols and symmetric ones.
@@ -45,10 +43,13 @@
 - The key numbers only the edges that were cut. Folds are dashed, and have no number.
 - A paper and its key show each question's own sheet, made smaller, with its solid, seed and level.
 - `--answers` never rearranges a question, since its printed seed would then give the wrong key. One
-  that has the wanted letter stays. Any other is replaced by the first that has it, among the seeds
-  of 13 digits or more that end in the same 12 digits. The sheets and the list show that seed.
+  that has the wanted letter stays, unless an earlier one that stays is the same. Any other is
+  replaced by the first that has the letter, among the seeds of 13 digits or more that leave the
+  same remainder by 10^12. The sheets and the list show that seed.
 - A replacement never has the same four boxes as another question of its paper, in any order and
-  however they're held.
+  however they're held. That's more than rule 11 asks, but old papers with `--answers` rely on it.
+- The warning of a repeat is a line for each pair, and comes before the paper is written. It asks
+  for another seed, but doesn't name one.
 - `--answers SEE-KEY` is refused in the same words in either case, as the letters take either.
 - Existing files are replaced. The question or paper is written first, and stays if the key can't be
   saved.

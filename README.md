@@ -37,11 +37,17 @@ Question k of a paper with seed S is the single question with seed 1000 × S + k
 paper on A4 or US Letter, two questions to a page. Its key has a page of all the answers, and then a
 page for each question. Both show the options that make the paper again.
 
-With `--answers`, a question that has its letter already stays as it is. Any other is replaced by
-one of the same solid and level, whose longer seed is on its sheet and in the list. So the seed
-beside a question always gives that question's key, with no need for `--answers`. Only the key shows
-the letters among its options, and the paper says `--answers SEE-KEY`. Finding replacements
-takes up to about five times as long, which is some 12 seconds for 100 hard cubes.
+On rare occasions, a seed gives a paper the same question twice. The two patterns look alike,
+however they're turned on the page, and have the same four boxes, in any order and however held.
+Without `--answers`, both stay, so that old papers keep their keys. Standard error then names their
+numbers and suggests another seed, also with `--list`, and the exit code is still 0.
+
+With `--answers`, a question that has its letter already stays as it is, unless it's the same as an
+earlier one that stays. Any other is replaced by one of the same solid and level, whose longer seed
+is on its sheet and in the list. So the seed beside a question always gives that question's key,
+with no need for `--answers`. Only the key shows the letters among its options, and the paper says
+`--answers SEE-KEY`. Finding replacements takes up to about five times as long, which is some 12
+seconds for 100 hard cubes.
 
 If you lose the key to such a paper, don't leave `--answers` off, since that gives the key to other
 questions. `--answers SEE-KEY` is refused with that warning. Either type the letters in its place,
@@ -93,9 +99,10 @@ never ends.
 - A hard question's boxes have the same number of touching pairs that no fold joins, and at least
   one. None is mirrored, no cube shows opposite faces, no two are the same, and each false one has a
   cut edge where it goes wrong. The code of these checks is only tested.
+- With `--answers`, no two questions of a paper are the same. Without it, every pair that's the same
+  is found. That the comparison is right, and that the warning is printed, is only tested.
 - A replacement doesn't have the same four boxes as a question that it's compared with. That the
-  comparison is right, and covers the whole paper, is only tested. Questions that aren't replaced
-  aren't compared with each other, so on rare occasions a paper has one twice.
+  comparison is right, and covers the whole paper, is only tested.
 
 **Only tested**
 - That the tables of corners make regular solids, and that the listed symmetries match the drawn
@@ -105,7 +112,7 @@ never ends.
 - That a run never gives up. Every set of cuts is tried, but only some seeds are for the boxes.
 - That the search for a hard question ends. It keeps drawing boxes until four will do.
 - That the search for a replacement ends, that its seed doesn't hint at its answer, and that a
-  paper's questions stay if they have their letters already.
+  paper's questions stay if they have their letters already and aren't repeats.
 - That a standard question has one flaw of each kind, and that no question has a symbol twice.
 - That comparing a hard question's boxes doesn't hint at its answer, and nor does the seed's
   standard answer. Boxes are kept only if each of the four is the answer to some pattern.

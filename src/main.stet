@@ -99,11 +99,25 @@ fn run(job: Job, options: Options) {
       write_sheets(options, () => sheet.draw(question), () => key.draw(question))
     }
     :paper(plan) => {
-      paper = Paper(plan)
+      paper = make_paper(plan)
       write_sheets(options, () => booklet.draw_paper(paper), () => booklet.draw_key(paper))
     }
-    :list(plan) => io.save_or_print(none, add => add(Paper(plan).list()))
+    :list(plan) => {
+      paper = make_paper(plan)
+      io.save_or_print(none, add => add(paper.list()))
+    }
   }
+}
+
+// The warning comes before any output, so that a failed save or a closed pipe can't lose it.
+fn make_paper(plan: Plan) -> Paper {
+  paper = Paper(plan)
+  for repeat in paper.repeats() {
+    (first, second) = (repeat.earlier + 1, repeat.later + 1)
+    Log.line("whichbox: questions {first} and {second} are the same, so try another --seed")
+  }
+
+  paper
 }
 
 type SameFile {}

@@ -71,10 +71,51 @@ pub fn Paper.new(plan: Plan) -> Paper {
 
   // This comes second, so that a replacement can't repeat a later question that stays.
   if plan.answers is some(answers) {
-    for at, answer in answers { questions[at] = questions[at].with_answer(answer, questions) }
+    for at, answer in answers {
+      invariant every later in 0..at {
+        every earlier in 0..later { not questions[later].is_same_as(questions[earlier]) }
+      }
+
+      question = questions[at]
+      is_taken = questions[..at].any(earlier => question.is_same_as(earlier))
+      if question.answer != answer or is_taken {
+        questions[at] = question.replacement(answer, questions)
+      }
+    }
   }
 
   Paper { plan, questions }
+}
+
+// The positions of two questions that are the same.
+pub data Repeat { earlier: Size, later: Size }
+
+// Without chosen answers a repeat stays, since an old paper needs its key.
+pub fn Paper.repeats(self) -> List<Repeat> {
+  claim every repeat: Repeat { result.has(repeat) == is_repeat(@questions, repeat) }
+
+  var repeats = List<Repeat>()
+  for later, question in @questions {
+    invariant every repeat: Repeat {
+      repeats.has(repeat) == (repeat.later < later and is_repeat(@questions, repeat))
+    }
+
+    for earlier in 0..later {
+      invariant every repeat: Repeat {
+        is_done = repeat.later < later or (repeat.later == later and repeat.earlier < earlier)
+        repeats.has(repeat) == (is_done and is_repeat(@questions, repeat))
+      }
+
+      if question.is_same_as(@questions[earlier]) { repeats.push(Repeat { earlier, later }) }
+    }
+  }
+
+  repeats
+}
+
+spec fn is_repeat(questions: [Question], repeat: Repeat) -> Bool {
+  repeat.earlier < repeat.later < questions.size
+    and questions[repeat.later].is_same_as(questions[repeat.earlier])
 }
 
 // The answers, for marking.

@@ -1,4 +1,4 @@
-// Finds a question to take the place of one whose answer isn't the wanted one.
+// Finds a question to take the place of one that has the wrong answer, or repeats another.
 //
 // Moving the boxes would be quicker, but the sheet's seed would then give the wrong key. A
 // replacement is an ordinary question, with a seed of its own.
@@ -11,11 +11,11 @@ pub type Answer = Int where 0 <= it <= 3
 pub const replacement_step = 1_000_000_000_000
 
 // Returns this question if it has the wanted answer, and otherwise its replacement.
-pub fn Question.with_answer(self, answer: Answer, others: [Question] = []) -> Question {
+pub fn Question.with_answer(self, answer: Answer) -> Question {
   claim result.answer == answer
   claim if @answer == answer { result == self }
 
-  if @answer == answer { self } else { @replacement(answer, others) }
+  if @answer == answer { self } else { @replacement(answer, []) }
 }
 
 // Returns a question of the same solid and level, that has this answer and the boxes of none of
