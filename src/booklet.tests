@@ -120,3 +120,25 @@ test "neither file refers to anything outside it" {
   file = each(draw_paper(made), draw_key(made))
   expect not ["href", "src=", "url(", "@import", "<script"].any(word => file.contains(word))
 }
+
+// Returns the size in points of each line of a page's pictures that has these words.
+fn printed_sizes(file: Str, page: Str, words: Str) -> List<F64> {
+  millimeters = between(file, ".question svg \{ height: ", "mm").to_float() else panic("a height")
+  units = between(page, "viewBox=\"0 0 840 ", "\"").to_float() else panic("a height")
+  page.lines().filter(line => line.starts_with("<text") and line.contains(words)).map(line => {
+    size = paper.attribute(line, "font-size").to_float() else panic("a size")
+    size * millimeters / units * 72.0 / 25.4
+  })
+}
+
+test "a paper's instructions print at 10 points or more, and its seeds at 9" {
+  made = Paper(Plan { count: 4, solids: :cube, levels: :standard, seed: 7, answers: [1, 3, 0, 2] })
+  file = draw_paper(made)
+  for at, question in made.questions {
+    page = pages_of(file)[at / 2]
+    expect printed_sizes(file, page, "pictures on the outside").any(size => size >= 10.0)
+    expect printed_sizes(file, page, "can you make?").any(size => size >= 10.0)
+    expect printed_sizes(file, page, "cube, seed {question.seed}, standard")
+      .any(size => size >= 9.0)
+  }
+}
