@@ -1,5 +1,5 @@
 #!/bin/sh
-# Makes the largest papers with the built program, and has a browser print them.
+# Makes the largest papers with the built program, and has a browser measure and print them.
 set -eu
 
 options="--questions 100 --solid mixed --level hard --seed 12"
@@ -32,12 +32,16 @@ if ! command -v chromium > /dev/null; then
   exit 0
 fi
 
+browse() {
+  timeout 100 chromium --headless --no-sandbox --disable-gpu --disable-background-networking \
+    --user-data-dir="$PWD/profile" "$@" 2> browser.log
+}
+
 # Takes a file, a paper size and the number of pages that it should print as.
 check_pages() {
   sed "s/<style>/<style>@page { size: $2; }/" "$1" > sized.html
   rm -f sized.pdf
-  timeout 100 chromium --headless --no-sandbox --disable-gpu --disable-background-networking \
-    --user-data-dir="$PWD/profile" --print-to-pdf=sized.pdf sized.html > browser.log 2>&1
+  browse --print-to-pdf=sized.pdf sized.html
   pages=$(grep -ac '/Type /Page$' sized.pdf)
   if [ "$pages" -ne "$3" ]; then
     echo "$1 prints as $pages pages of $2, instead of $3"
@@ -45,11 +49,32 @@ check_pages() {
   fi
 }
 
+# Takes a paper and its number of questions.
+check_layout() {
+  cat "$1" "$(dirname "$0")/measure.html" > measured.html
+  browse --dump-dom measured.html > layout
+  if ! grep -qx "measured $2 questions" layout; then
+    echo "$1 is laid out wrongly:"
+    grep '^page ' layout | head
+    exit 1
+  fi
+}
+
 "$PROGRAM" --questions 3 --seed 1 --out odd.html
+card=$(printf 'ABCD%.0s' $(seq 25))
+"$PROGRAM" --questions 100 --solid mixed --seed 999999999 --answers "$card" \
+  --out mixed.html --key mixed-key.html
+
+check_layout paper.html 100
+check_layout chosen.html 100
+check_layout mixed.html 100
+check_layout odd.html 3
 for size in A4 letter; do
   check_pages paper.html $size 50
   check_pages key.html $size 101
   check_pages chosen.html $size 50
   check_pages chosen-key.html $size 101
+  check_pages mixed.html $size 50
+  check_pages mixed-key.html $size 101
   check_pages odd.html $size 2
 done
