@@ -19,7 +19,8 @@ None.
    joins them, and otherwise each by a cut edge.
 8. A paper, its key and its list agree on every question, and the paper's file holds no answer, even
    in its source.
-9. Every command without `--answers` gives the same sheets and lists, byte for byte.
+9. A command gives the same sheets and lists in later versions, byte for byte, except for what a
+   ticket asks to change.
 10. With `--answers`, each question's one true box is at the letter that was asked for.
 11. With `--answers`, no paper has a question twice. Without it, the coach is told of every repeat.
 
@@ -41,7 +42,9 @@ None.
 - For each false box of a hard question, the key names a numbered edge of the true view beside it.
   The two faces that the false box has there can't meet in the way that it shows.
 - The key numbers only the edges that were cut. Folds are dashed, and have no number.
-- A paper and its key show each question's own sheet, made smaller, with its solid, seed and level.
+- A paper shows each question's own pattern and boxes, made smaller, under a heading in larger
+  words. That has the instructions, and names the level even if it's standard. The paper's key shows
+  each question's own key, made smaller, words and all.
 - `--answers` never rearranges a question, since its printed seed would then give the wrong key. One
   that has the wanted letter stays, unless an earlier one that stays is the same. Any other is
   replaced by the first that has the letter, among the seeds of 13 digits or more that leave the

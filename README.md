@@ -34,8 +34,9 @@ Build it with `stet release -o out/whichbox`, and then:
 | `--list` | Prints only a paper's answers, a line each: number, solid, level, seed and letter. It needs `--questions` and `--seed`, and can't go with `--out` or `--key` |
 
 Question k of a paper with seed S is the single question with seed 1000 × S + k. A browser prints a
-paper on A4 or US Letter, two questions to a page. Its key has a page of all the answers, and then a
-page for each question. Both show the options that make the paper again.
+paper on A4 or US Letter, two questions to a page. Above each question are the instructions, at 10
+points or more, and its solid, seed and level, at 9 or more. The paper's key has a page of all the
+answers, and then a page for each question. Both show the options that the paper was made with.
 
 On rare occasions, a seed gives a paper the same question twice. The two patterns look alike,
 however they're turned on the page, and have the same four boxes, in any order and however held.
@@ -127,5 +128,6 @@ never ends.
   these, a model in src/paper.tests reads the finished SVG, folds the pattern in space, and holds it
   against each box.
 - That a paper's file, its key and its list agree, and that the paper's source adds no answer to its
-  question sheets. test/print.sh has Chromium print the longest paper and key, and counts the pages.
+  drawings. test/print.sh has Chromium print the longest papers and keys, and counts the pages. It
+  also measures a paper's words and drawings, and looks for any that overlap.
 - The options, exit codes and saving of files.

@@ -6,8 +6,9 @@ import ./sheet { letters }
 
 const style: Html = embed "booklet_style.html"
 
-// A hundred letters don't fit on one line. This is apart from the rest of the style, since files
-// that are made without --answers mustn't change.
+// These two are apart from the rest of the style, since a key's bytes mustn't change. A question's
+// number lines up with its title, and a hundred letters don't fit on one line.
+const paper_style: Html = "<style>.question h2 \{ padding-top: 0; }</style>\n"
 const letters_style: Html = "<style>.options \{ overflow-wrap: anywhere; }</style>\n"
 
 // What a paper shows in place of the letters after --answers, which are its answers. Without the
@@ -24,13 +25,13 @@ pub fn draw_paper(paper: Paper) -> Text {
     }
 
     for at in first..min(first + 2, paper.questions.size) {
-      parts.push(numbered("question", at + 1, sheet.picture(paper.questions[at])))
+      parts.push(numbered("question", at + 1, sheet.picture_for_paper(paper.questions[at])))
     }
 
     pages.push(page(parts))
   }
 
-  document("Practice paper", style, pages)
+  document("Practice paper", "{style}{paper_style}", pages)
 }
 
 pub fn draw_key(paper: Paper) -> Text {

@@ -14,6 +14,9 @@ fn read_questions(page: Str) -> List<(Text, Text)> {
   })
 }
 
+// Returns the pattern, the boxes and their letters, which are all of a sheet but its heading.
+fn drawings(svg: Str) -> Text { between(svg, "<g id=\"pattern\">", "</svg>") }
+
 // The hard cubes are slow to make, so the long papers are left to test/print.sh.
 type FewQuestions = Int where 1 <= it <= 7
 
@@ -51,11 +54,12 @@ fn check_agreement(made: Paper) {
     (heading, question) = read_questions(pages[at / 2])[at % 2]
     [(key_heading, explained)] = read_questions(key_pages[at + 1]) else panic("one to a page")
     expect heading == "Question {number}" and key_heading == heading
-    expect question == sheet.draw(made.questions[at])
+    expect drawings(question) == drawings(sheet.draw(made.questions[at]))
     expect explained == key.draw(made.questions[at])
 
     source = ">{solid}, seed {question_seed}{if level == "hard" { ", hard" } else { "" }}<"
-    expect question.contains(source) and explained.contains(source)
+    expect explained.contains(source)
+    expect question.contains(">{solid}, seed {question_seed}, {level}<")
     expect explained.contains(">Key: the answer is {letter}<")
     folded = paper.fold(paper.read_faces(question, "pattern"))
     expect folded.can_show(paper.read_faces(question, "choice-{letter}"))
@@ -80,39 +84,42 @@ test "only the key shows the chosen letters" {
 // Only a ticket that lets these files change may change their sums.
 test "a paper and its key haven't changed by a byte, if no answers are chosen" {
   made = Paper(Plan { count: 6, solids: :mixed, levels: :mixed, seed: 3 })
-  expect crc32(0, draw_paper(made)) == 1687043717 and crc32(0, draw_key(made)) == 3880327707
+  expect crc32(0, draw_paper(made)) == 2043567590 and crc32(0, draw_key(made)) == 3880327707
 }
 
-fn without_sheets_or_seed(
+fn without_drawings_or_seeds(
   seed: PaperSeed,
   answers: List<Answer>? = none,
   levels: Levels = :mixed,
 ) -> Text {
   made = Paper(Plan { count: 5, solids: :mixed, levels, seed, answers })
   var file = draw_paper(made).replace("--seed {seed}", "--seed ")
-  for question in made.questions { file = file.replace(sheet.draw(question), "") }
+  for question in made.questions {
+    file = file.replace(drawings(sheet.draw(question)), "").replace(", seed {question.seed},", ",")
+  }
+
   file
 }
 
-// src/sheet.tests shows the same of the sheets themselves.
+// src/sheet.tests shows the same of the drawings themselves.
 test "the rest of a paper's source never changes, so it holds no answer" (seed: PaperSeed) {
   set_time_limit(120s)
-  expect without_sheets_or_seed(seed) == without_sheets_or_seed(0)
+  expect without_drawings_or_seeds(seed) == without_drawings_or_seeds(0)
 }
 
 type FiveAnswers = [Answer; 5]
 
 test "nor does it change with the chosen answers" (seed: PaperSeed, answers: FiveAnswers) {
-  expect without_sheets_or_seed(seed, copy answers[..], :standard)
-    == without_sheets_or_seed(0, [0, 0, 0, 0, 0], :standard)
+  expect without_drawings_or_seeds(seed, copy answers[..], :standard)
+    == without_drawings_or_seeds(0, [0, 0, 0, 0, 0], :standard)
 }
 
 // Hard cubes are slow to replace, so these get just a few cards.
 test "that holds with hard questions too" {
   set_time_limit(120s)
   answer = each(0..4)
-  expect without_sheets_or_seed(7, [3, 1, 2, answer, 3 - answer])
-    == without_sheets_or_seed(0, [0, 0, 0, 0, 0])
+  expect without_drawings_or_seeds(7, [3, 1, 2, answer, 3 - answer])
+    == without_drawings_or_seeds(0, [0, 0, 0, 0, 0])
 }
 
 test "neither file refers to anything outside it" {

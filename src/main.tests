@@ -260,9 +260,8 @@ test "whatever a paper shows, typing it gives the right key or says how to get t
     sources = paper.read_labels(printed).filter(label => label.words.contains(", seed "))
     expect sources.size == card.size
     for at, source in sources {
-      words = source.words.split_text(", ").list()
-      level = words.get(2) else "standard"
-      _ = run_command("--solid {words[0]} --{words[1]} --level {level} --key one.svg")
+      [solid, own_seed, level] = source.words.split_text(", ").list() else panic("three parts")
+      _ = run_command("--solid {solid} --{own_seed} --level {level} --key one.svg")
       expect read_file("one.svg") == paper.between(lost, "<h2>Question {at + 1}</h2>\n", "</div>")
     }
   })

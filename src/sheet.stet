@@ -11,14 +11,32 @@ pub const width = 840.0
 pub const margin = 40.0
 pub const letters = ["A", "B", "C", "D"]
 
-pub fn draw(question: Question) -> Text { picture(question).xml() }
+const sheet_title = "Which box folds up?"
+const how_to_fold = "Fold along the dashed lines, with the pictures on the outside."
 
-pub fn picture(question: Question) -> Html {
+fn what_to_find(question: Question) -> Text {
+  "Which {question.decoration.solid.name} can you make?"
+}
+
+pub fn draw(question: Question) -> Text {
+  picture(question, heading(question, sheet_title, "{how_to_fold} {what_to_find(question)}")).xml()
+}
+
+// A paper prints the sheet at 0.4 points to the unit, so its words have to be larger: 10 points or
+// more for the instructions, and 9 for the seed.
+pub fn picture_for_paper(question: Question) -> Html {
+  source = "{question.decoration.solid.name}, seed {question.seed}, {question.level.name}"
+  picture(question, [
+    svg.text(vec2(margin, 28.0), sheet_title, Font { size: 26.0, weight: :bold }),
+    svg.text(vec2(width - margin, 28.0), source, Font { size: 23.0, anchor: :end }),
+    svg.text(vec2(margin, 63.0), how_to_fold, Font { size: 26.0 }),
+    svg.text(vec2(margin, 95.0), what_to_find(question), Font { size: 26.0 }),
+  ])
+}
+
+// `parts` are the words above the pattern.
+fn picture(question: Question, take parts: List<Html>) -> Html {
   solid = question.decoration.solid
-  title = "Which box folds up?"
-  task = "Fold along the dashed lines, with the pictures on the outside. Which {solid.name} can you make?"
-  var parts = heading(question, title, task)
-
   faces = pattern_drawing.lay_out(question, vec2(width / 2.0, 325.0), vec2(700.0, 420.0))
   parts.push(pattern_drawing.draw(question, faces))
 
@@ -35,7 +53,7 @@ pub fn picture(question: Question) -> Html {
     }))
   }
 
-  svg.document(width, 830.0, title, parts)
+  svg.document(width, 830.0, sheet_title, parts)
 }
 
 // A turn that nobody can see still changes the order of a symbol's points in the source. A hard
