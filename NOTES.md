@@ -14,9 +14,9 @@ None.
    faces of the true view beside it.
 6. The same seed, solid and level always give the same question, in later versions too, so that a
    key can be made for an old sheet. The question sheet doesn't give the answer away.
-7. No box of a hard question can be ruled out on paper. Its faces can all be matched at once with
-   the pattern's, by turning them, so that two that touch in the box touch by their fold if one
-   joins them, and otherwise each by a cut edge.
+7. No box of a hard question can be ruled out edge by edge. Its faces can all be matched at once
+   with the pattern's, by turning them, so that two that touch in the box touch by their fold if one
+   joins them, and otherwise each by a cut edge. README.md gives the shortcuts that this leaves.
 8. A paper, its key and its list agree on every question, and the paper's file holds no answer, even
    in its source.
 9. A command gives the same sheets and lists in later versions, byte for byte, except for what a

@@ -5,8 +5,9 @@ octahedron, unfolds it, and draws the flat pattern above four boxes, as SVG. One
 from the pattern. The others have two faces swapped, one mirrored or one turned.
 
 In a hard question, no box can be ruled out by checking its edges against the flat pattern's folds
-and cuts. Its false boxes each have a swap or a turn. A paper is up to 100 questions in one HTML
-file.
+and cuts. Its false boxes each have a swap or a turn. Hard doesn't mean that it has to be folded,
+though, since [every solid has a shortcut](#the-limits-of-the-hard-level). A paper is up to 100
+questions in one HTML file.
 
 The answer key is a second SVG. It numbers the edges that meet, and shows each false box beside the
 true one, with the wrong faces outlined and a few words on how to spot them. For a hard question,
@@ -59,14 +60,27 @@ or make each question's key from the solid, seed and level that are printed abov
 It exits with 1 if it can't write a sheet, and with 2 for a wrong option, such as a `--key` that's
 the question's own file.
 
-## Hard questions vary less
+## The limits of the hard level
 Few sets of four boxes meet the rules for a hard question, and only those that give no hint when
 they're compared with each other are used. So hard tetrahedrons all have one outline, and so do hard
 octahedrons, whose boxes show the same four symbols in different orders. A hard cube's boxes each
 show at least two symbols that look the same after part of a turn.
 
-That has a price. On all 400 hard octahedrons that were tried, the true box was the one whose four
-symbols go around in the opposite order to the pattern's. A candidate who learns that needn't fold.
+That has a price. A candidate who learns these shortcuts can do well without folding, and there may
+be others. They stay, since every hard seed has to keep its question.
+- **Tetrahedrons.** The true box is the one where the angle between its two symbols has changed from
+  the pattern's by the nearest to a half turn, judging each symbol by its face's edges. That held on
+  all 1,000 that were tried. Try seed 26.
+- **Octahedrons.** The true box is the one whose four symbols go around in the opposite order to the
+  pattern's. That held on all 400 that were tried.
+- **Cubes.** The order in which a box's three symbols go around usually rules out two boxes. If a
+  fold joins two of its faces, keep it only if the order is the pattern's, and otherwise only if
+  it's the opposite. That leaves just the true box and one other about nine times in ten (909 and
+  917, in two trials of 1,000), so a guess is then right half of the time. Try seed 500002.
+
+Hard cubes also come back. A paper of 100 has about eight or nine questions with the four boxes of
+an earlier one, under another pattern. Those aren't the same question, so they stay, with no
+warning, and needn't have the same true box.
 
 ## How it's checked
 The proofs are about a question of either level before it's drawn. They judge whether two pictures
@@ -95,8 +109,9 @@ never ends.
 **Checked on every run,** with a proof that no question can skip the check
 - No false box can be folded from the pattern, however the solid is held.
 - The pattern is one piece, and doesn't overlap itself.
-- No box of a hard question can be ruled out on paper. Its faces can all be matched at once with the
-  pattern's, so that each two that touch do so by their fold, or by cut edges if no fold joins them.
+- No box of a hard question can be ruled out edge by edge. Its faces can all be matched at once with
+  the pattern's, so that each two that touch do so by their fold, or by cut edges if no fold joins
+  them. That doesn't stop the shortcuts above.
 - A hard question's boxes have the same number of touching pairs that no fold joins, and at least
   one. None is mirrored, no cube shows opposite faces, no two are the same, and each false one has a
   cut edge where it goes wrong. The code of these checks is only tested.
@@ -115,9 +130,11 @@ never ends.
 - That the search for a replacement ends, that its seed doesn't hint at its answer, and that a
   paper's questions stay if they have their letters already and aren't repeats.
 - That a standard question has one flaw of each kind, and that no question has a symbol twice.
-- That comparing a hard question's boxes doesn't hint at its answer, and nor does the seed's
-  standard answer. Boxes are kept only if each of the four is the answer to some pattern.
-- The shortcut for hard octahedrons, on 400 seeds.
+- That comparing a hard question's boxes with each other, without the pattern, doesn't hint at its
+  answer, and nor does the seed's standard answer. Boxes are kept only if each of the four is the
+  answer to some pattern.
+- The shortcuts, on 1,000 hard tetrahedrons, 400 octahedrons and 300 cubes, and how many of those
+  cubes share their boxes.
 - That the seed beside a question, used by itself, gives that same question and its key.
 - That a seed gives what it always has. src/seeds.tests pins the faces, symbols and edge numbers
   that are drawn for 105 standard seeds and 54 hard ones of each solid.
