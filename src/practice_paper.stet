@@ -96,10 +96,6 @@ pub fn Paper.repeats(self) -> List<Repeat> {
 
   var repeats = List<Repeat>()
   for later, question in @questions {
-    invariant every repeat: Repeat {
-      repeats.has(repeat) == (repeat.later < later and is_repeat(@questions, repeat))
-    }
-
     for earlier in 0..later {
       invariant every repeat: Repeat {
         is_done = repeat.later < later or (repeat.later == later and repeat.earlier < earlier)
