@@ -73,6 +73,15 @@ test "with the same boxes, two questions are the same just when their patterns' 
   }
 }
 
+test "a pattern whose clover is mirrored looks the same" {
+  question = Question(:tetrahedron, 0)
+  expect question.decoration.pictures[1].symbol == :clover
+  var other = copy question
+  other.decoration.pictures[1] = question.decoration.pictures[1].mirrored()
+  expect question.is_same_as(other)
+  expect paper.is_same_pattern(printed_pattern(question), printed_pattern(other))
+}
+
 // These two have the same pattern, and the same boxes in another order.
 test "two seeds can give one question" {
   (first, twin) = (Question(:tetrahedron, 609091, :hard), Question(:tetrahedron, 876064, :hard))

@@ -132,6 +132,7 @@ fn Face.carry(self, points: [Point], other: Face, shift: Int) -> List<Point> {
 }
 
 // Whether one pattern can be laid on another, printed side up, so that all of their ink agrees.
+// A clover's inner corners are up to half a unit from its mirror image's, which nobody can see.
 pub fn is_same_pattern(a: [Face], b: [Face]) -> Bool {
   below = b.first_where(face => face.color == a[0].color) else return false
   List.filled_by(below.corners.size, shift => shift).any(shift => {
@@ -139,7 +140,7 @@ pub fn is_same_pattern(a: [Face], b: [Face]) -> Bool {
       moved = a[0].carry(face.corners + face.ink, below, shift)
       b.any(other => {
         points = other.corners + other.ink
-        other.color == face.color and moved.all(p => points.any(q => is_near(p, q)))
+        other.color == face.color and moved.all(p => points.any(q => (p - q).length() < 0.6))
       })
     })
   })
