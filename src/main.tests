@@ -1,4 +1,5 @@
 // These tests run the real main on a simulated machine.
+import crc { crc32 }
 import server/scenarios { CommandResult, read_file, run_command }
 import ./paper
 
@@ -129,6 +130,7 @@ test "a wrong use of a paper's options names the option, and writes nothing" wit
     ("--questions many", "--questions"),
     ("--level mixed --seed 7", "--level"),
     ("--level easy -o p", "--level"),
+    ("--solid mixed --seed 7", "--solid"),
     ("--solid mixed -o p -k k", "--solid"),
     ("--list --seed 7", "--list needs --questions"),
     ("--list --questions 3", "--list needs --questions and --seed"),
@@ -184,6 +186,51 @@ test "the list has the chosen letters, and the seeds of the replacements" with s
   })
 }
 
+// These are pinned for the same reason.
+test "mixed papers list the questions that they always have" with scenarios {
+  mixed = "--solid mixed --level mixed --list"
+  with_tool(() => {
+    expect run_command("{mixed} --questions 5 --seed 41") == CommandResult {
+      stdout: """
+        1 cube standard 41001 B
+        2 tetrahedron standard 41002 A
+        3 octahedron standard 41003 B
+        4 cube hard 41004 D
+        5 tetrahedron hard 41005 B
+
+        """,
+    }
+
+    expect run_command("{mixed} --questions 6 --seed 999999999 --answers DDDDDD") == CommandResult {
+      stdout: """
+        1 cube standard 7999999999001 D
+        2 tetrahedron standard 999999999002 D
+        3 octahedron standard 6999999999003 D
+        4 cube hard 8999999999004 D
+        5 tetrahedron hard 999999999005 D
+        6 octahedron hard 2999999999006 D
+
+        """,
+    }
+  })
+}
+
+// Only a ticket that lets these files change may change their sums.
+test "a sheet, a paper and their keys haven't changed by a byte, if answers are chosen"
+    with scenarios {
+  (options, sum, key_sum) = each(
+    ("--solid tetrahedron --seed -1 --answers B", 2135353735, 4205974424),
+    ("--questions 1 --level hard --seed 5 --answers C", 3449980053, 3666512796),
+  )
+
+  with_tool(() => {
+    result = run_command("{options} --key k")
+    key_file = read_file("k") else panic("it was saved")
+    expect result.exit_code == 0 and result.stderr == ""
+    expect crc32(0, result.stdout) == sum and crc32(0, key_file) == key_sum
+  })
+}
+
 test "a single question has its letter, and its sheet's seed gives its key" with scenarios {
   letter = each("A", "b", "C", "d")
   seed = each("", "--seed 1")
@@ -225,6 +272,7 @@ test "SEE-KEY is refused with a warning, and both ways back to a lost key" with 
     }
 
     expect read_file("k.html") is none
+    expect run_command("--seed 1 --answers see-key") == run_command(options)
   })
 }
 
