@@ -142,7 +142,7 @@ never ends.
   boxes' symbols change from one question sheet of a solid and level to the next.
 - All that's drawn or written: the pattern and its dashes, the boxes and their letters, the edge
   numbers, headings, captions and explanations, and that the key shows the sheet's own boxes. For
-  these, a model in src/paper.tests reads the finished SVG, folds the pattern in space, and holds it
+  these, a model in src/ink_model.tests reads the finished SVG, folds the pattern in space, and holds it
   against each box.
 - That a paper's file, its key and its list agree, and that the paper's source adds no answer to its
   drawings. test/print.sh has Chromium print the longest papers and keys, and counts the pages. It

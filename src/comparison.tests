@@ -1,4 +1,4 @@
-import ./paper
+import ./ink_model
 import ./sheet
 
 // Returns the question with its faces numbered as if the solid were held another way. Only what's
@@ -19,8 +19,8 @@ fn with_cuts(question: Question, cuts: [Size]) -> Question {
   Question { ..question, net }
 }
 
-fn printed_pattern(question: Question) -> List<paper.Face> {
-  paper.read_faces(sheet.draw(question), "pattern")
+fn printed_pattern(question: Question) -> List<ink_model.Face> {
+  ink_model.read_faces(sheet.draw(question), "pattern")
 }
 
 test "a question is the same however its pattern is turned and its boxes are ordered and held" (
@@ -39,7 +39,7 @@ test "a question is the same however its pattern is turned and its boxes are ord
     choice.view = choice.view[start..] + choice.view[..start]
   }
 
-  expect paper.is_same_pattern(printed_pattern(question), printed_pattern(twin))
+  expect ink_model.is_same_pattern(printed_pattern(question), printed_pattern(twin))
   expect question.is_same_as(twin) and twin.is_same_as(question)
 
   // Three boxes in common aren't enough. The fourth gets a symbol that's never on this solid.
@@ -69,7 +69,7 @@ test "with the same boxes, two questions are the same just when their patterns' 
 
   pattern = printed_pattern(question)
   for other in others {
-    expect question.is_same_as(other) == paper.is_same_pattern(pattern, printed_pattern(other))
+    expect question.is_same_as(other) == ink_model.is_same_pattern(pattern, printed_pattern(other))
   }
 }
 
@@ -79,7 +79,7 @@ test "a pattern whose clover is mirrored looks the same" {
   var other = copy question
   other.decoration.pictures[1] = question.decoration.pictures[1].mirrored()
   expect question.is_same_as(other)
-  expect paper.is_same_pattern(printed_pattern(question), printed_pattern(other))
+  expect ink_model.is_same_pattern(printed_pattern(question), printed_pattern(other))
 }
 
 // These two have the same pattern, and the same boxes in another order.

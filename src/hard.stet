@@ -1,8 +1,8 @@
-// Makes a hard question, whose boxes can't be ruled out on paper.
+// Makes a hard question, whose boxes can't be ruled out edge by edge.
 //
-// Boxes that pass on paper have a lot in common, and the true one tends to be the one that the rest
-// are variations of. So the boxes are chosen first, and kept only if each of them could be the
-// answer, given the right pattern. Which one it is has nothing to do with how they look.
+// Boxes that pass the edge check have a lot in common, and the true one tends to be the one that
+// the rest are variations of. So the boxes are chosen first, and kept only if each of them could be
+// the answer, given the right pattern. Which one it is has nothing to do with how they look.
 part of question
 
 fn hard_question(solid: Solid, seed: Int) -> Question {
@@ -30,11 +30,11 @@ fn hard_question(solid: Solid, seed: Int) -> Question {
 // The ticket's rules for a hard question, beyond those that hold for any question.
 fn is_hard(decoration: Decoration, cuts: [Size], choices: [Choice]) -> Bool {
   claim if result {
-    every choice in choices { on_paper.has_matching(decoration, cuts, choice.view) }
+    every choice in choices { edge_check.has_matching(decoration, cuts, choice.view) }
   }
 
   first = choices.first() else return false
-  unjoined = on_paper.unjoined_count(decoration, cuts, first.view)
+  unjoined = edge_check.unjoined_count(decoration, cuts, first.view)
   unjoined >= 1
     and choices.all(choice => is_hard_choice(decoration, cuts, choice, unjoined))
     and choices.all(choice => {
@@ -44,8 +44,8 @@ fn is_hard(decoration: Decoration, cuts: [Size], choices: [Choice]) -> Bool {
 
 fn is_hard_choice(decoration: Decoration, cuts: [Size], choice: Choice, unjoined: Int) -> Bool {
   choice.flaw is not some(:mirrored(_))
-    and on_paper.unjoined_count(decoration, cuts, choice.view) == unjoined
-    and on_paper.passes(decoration, cuts, choice.view)
+    and edge_check.unjoined_count(decoration, cuts, choice.view) == unjoined
+    and edge_check.passes(decoration, cuts, choice.view)
     and not shows_opposite_faces(decoration, choice.view)
     and (choice.flaw is none or wrong_edge(decoration, cuts, choice) is not none)
 }
@@ -111,7 +111,7 @@ fn propose_boxes(decoration: Decoration, edit rng: Rng) -> List<View>? {
   cuts = sets[rng.below(sets.size)]
   rotations = solid.shape().rotations
   right = decoration.view(rotations[rng.below(rotations.size)])
-  unjoined = on_paper.unjoined_count(decoration, cuts, right)
+  unjoined = edge_check.unjoined_count(decoration, cuts, right)
   symmetric = right.count(picture => picture.symbol.order > 1)
   if not is_promising(solid, unjoined, symmetric) { return none }
 
@@ -177,14 +177,14 @@ fn question_with_answer(
 fn find_hard_cuts(decoration: Decoration, choices: [Choice], edit rng: Rng) -> List<Size>? {
   claim if result is some(cuts) {
     is_hard(decoration, cuts, choices)
-      and every choice in choices { on_paper.has_matching(decoration, cuts, choice.view) }
+      and every choice in choices { edge_check.has_matching(decoration, cuts, choice.view) }
   }
 
   sets = cut_sets(decoration.solid)
   for at in shuffled_positions(sets.size, edit rng) {
     cuts = sets[at]
-    cut_count = on_paper.cut_count(decoration, cuts, choices[0].view)
-    if choices.all(choice => on_paper.cut_count(decoration, cuts, choice.view) == cut_count)
+    cut_count = edge_check.cut_count(decoration, cuts, choices[0].view)
+    if choices.all(choice => edge_check.cut_count(decoration, cuts, choice.view) == cut_count)
         and is_hard(decoration, cuts, choices) {
       return cuts
     }

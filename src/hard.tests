@@ -1,5 +1,5 @@
+import ./ink_model { Face }
 import ./outline
-import ./paper { Face }
 import ./sheet { letters }
 
 // Whether one drawn box would look like another if it were turned about the middle of the view.
@@ -15,28 +15,30 @@ fn is_same_ink(a: [Face], b: [Face]) -> Bool {
 }
 
 // Whether two of a box's faces have no corner in common once the pattern is folded.
-fn has_opposite_faces(folded: paper.Folded, box: [Face]) -> Bool {
-  faces = box.map(shown => copy folded.space[paper.find_face(folded.faces, shown)])
+fn has_opposite_faces(folded: ink_model.Folded, box: [Face]) -> Bool {
+  faces = box.map(shown => copy folded.space[ink_model.find_face(folded.faces, shown)])
   faces.any(a => faces.any(b => a.all(p => b.all(q => (p - q).length() > 1.0))))
 }
 
 fn count_folds(pattern: [Face], box: [Face]) -> Int {
   box.sum(shown => {
-    pattern.count(other => pattern[paper.find_face(pattern, shown)].shared_side(other) is not none)
+    pattern.count(
+      other => pattern[ink_model.find_face(pattern, shown)].shared_side(other) is not none
+    )
   })
 }
 
 fn check_by_ink(solid: Solid, seed: Int) {
   question = Question(solid, seed, :hard)
   drawing = sheet.draw(question)
-  pattern = paper.read_faces(drawing, "pattern")
-  folded = paper.fold(pattern)
-  boxes = letters.map(letter => paper.read_faces(drawing, "choice-{letter}"))
-  unjoined = paper.count_unjoined(pattern, boxes[0])
+  pattern = ink_model.read_faces(drawing, "pattern")
+  folded = ink_model.fold(pattern)
+  boxes = letters.map(letter => ink_model.read_faces(drawing, "choice-{letter}"))
+  unjoined = ink_model.count_unjoined(pattern, boxes[0])
   expect unjoined >= 1
   for at, box in boxes {
-    expect paper.passes_on_paper(pattern, box)
-    expect paper.count_unjoined(pattern, box) == unjoined
+    expect ink_model.passes_edge_check(pattern, box)
+    expect ink_model.count_unjoined(pattern, box) == unjoined
     expect count_folds(pattern, box) == count_folds(pattern, boxes[0])
     expect folded.can_show(box) == (at == question.answer)
     expect solid != :cube or not has_opposite_faces(folded, box)
@@ -45,7 +47,7 @@ fn check_by_ink(solid: Solid, seed: Int) {
   }
 }
 
-test "any seed gives four different boxes that pass on paper, of which one folds up" (
+test "any seed gives four different boxes that pass the edge check, of which one folds up" (
   solid: Solid,
   seed: Int,
 ) {
@@ -111,10 +113,10 @@ test "a hard octahedron's true box has its symbols in the opposite order to the 
   for seed in 0..400 {
     question = Question(:octahedron, seed, :hard)
     drawing = sheet.draw(question)
-    pattern = paper.read_faces(drawing, "pattern")
+    pattern = ink_model.read_faces(drawing, "pattern")
     for at, letter in letters {
-      box = paper.read_faces(drawing, "choice-{letter}")
-      printed = colors_around(box.map(shown => copy pattern[paper.find_face(pattern, shown)]))
+      box = ink_model.read_faces(drawing, "choice-{letter}")
+      printed = colors_around(box.map(shown => copy pattern[ink_model.find_face(pattern, shown)]))
       is_opposite = (printed + printed).join(" ").contains(colors_around(box).reversed().join(" "))
       expect is_opposite == (at == question.answer)
     }
@@ -140,8 +142,8 @@ fn angle_change(pattern: [Face], box: [Face]) -> F64 {
 }
 
 // Returns the way that a side of a box's face runs on the pattern.
-fn printed_direction(pattern: [Face], shown: Face, side: Int) -> paper.Point {
-  face = pattern[paper.find_face(pattern, shown)]
+fn printed_direction(pattern: [Face], shown: Face, side: Int) -> ink_model.Point {
+  face = pattern[ink_model.find_face(pattern, shown)]
   [shift] = [0, 1, 2].filter(shift => shown.matches(face, shift)) else panic("it points one way")
   (face.corner(side + shift + 1) - face.corner(side + shift)).normalize_or_zero()
 }
@@ -152,9 +154,9 @@ test "the angle between two symbols changes by a half turn in just a hard tetrah
   for seed in 0..1000 {
     question = Question(:tetrahedron, seed, :hard)
     drawing = sheet.draw(question)
-    pattern = paper.read_faces(drawing, "pattern")
+    pattern = ink_model.read_faces(drawing, "pattern")
     for at, letter in letters {
-      cosine = angle_change(pattern, paper.read_faces(drawing, "choice-{letter}"))
+      cosine = angle_change(pattern, ink_model.read_faces(drawing, "choice-{letter}"))
       expect (cosine < -0.99) == (at == question.answer)
     }
   }
@@ -164,11 +166,11 @@ test "the angle between two symbols changes by a half turn in just a hard tetrah
 // keep. Three that lie in a line on the pattern have no order.
 fn kept_by_order(question: Question) -> List<Str> {
   drawing = sheet.draw(question)
-  pattern = paper.read_faces(drawing, "pattern")
+  pattern = ink_model.read_faces(drawing, "pattern")
   letters.filter(letter => {
-    box = paper.read_faces(drawing, "choice-{letter}")
-    printed = winding(box.map(shown => copy pattern[paper.find_face(pattern, shown)]))
-    has_fold = paper.count_unjoined(pattern, box) < 3
+    box = ink_model.read_faces(drawing, "choice-{letter}")
+    printed = winding(box.map(shown => copy pattern[ink_model.find_face(pattern, shown)]))
+    has_fold = ink_model.count_unjoined(pattern, box) < 3
     printed.abs() < 100.0 or (printed * winding(box) > 0.0) == has_fold
   })
 }

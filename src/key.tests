@@ -1,9 +1,9 @@
-import ./paper { Face, Label }
+import ./ink_model { Face, Label }
 import ./portraits
 import ./question { Level }
 import ./solid { Solid }
 
-fn read_labels(key: Str, id: Str) -> List<Label> { paper.read_labels(paper.group(key, id)) }
+fn read_labels(key: Str, id: Str) -> List<Label> { ink_model.read_labels(ink_model.group(key, id)) }
 
 // Returns the number that's printed beside the middle of a side of the pattern.
 fn number_beside(labels: [Label], face: Face, side: Int) -> Text? {
@@ -19,9 +19,9 @@ test "two edges have the same number exactly when they meet" (
   level: Level,
 ) {
   key = draw(Question(solid, seed, level))
-  faces = paper.read_faces(key, "pattern")
+  faces = ink_model.read_faces(key, "pattern")
   labels = read_labels(key, "pattern-labels")
-  folded = paper.fold(faces)
+  folded = ink_model.fold(faces)
   for at, face in faces {
     for side in 0..face.corners.size {
       (other, other_side) = folded.meeting(at, side)
@@ -36,8 +36,8 @@ test "two edges have the same number exactly when they meet" (
 
 // Returns the words for the edge where two faces meet on the folded pattern, if they do.
 fn meeting_edge(key: Str, a: Face, b: Face) -> Text? {
-  faces = paper.read_faces(key, "pattern")
-  folded = paper.fold(faces)
+  faces = ink_model.read_faces(key, "pattern")
+  folded = ink_model.fold(faces)
   at = faces.find_where(face => face.color == a.color) else panic("it's on the pattern")
   for side in 0..a.corners.size {
     if faces[folded.meeting(at, side).0].color == b.color {
@@ -50,7 +50,7 @@ fn meeting_edge(key: Str, a: Face, b: Face) -> Text? {
 }
 
 fn check_box_labels(key: Str, box_id: Str, labels_id: Str) {
-  view = paper.read_faces(key, box_id)
+  view = ink_model.read_faces(key, box_id)
   labels = read_labels(key, labels_id)
   var numbered_count = 0
   for at, a in view {
@@ -69,8 +69,8 @@ fn check_box_labels(key: Str, box_id: Str, labels_id: Str) {
 
 // Checks that a box has this heading just above it, and its explanation just below.
 fn check_panel(key: Str, letter: Str, heading: Str) {
-  (low, high) = paper.bounds(paper.read_faces(key, "choice-{letter}"))
-  column = paper.read_labels(key).filter(label => (label.at.x - low.x).abs() < 40.0)
+  (low, high) = ink_model.bounds(ink_model.read_faces(key, "choice-{letter}"))
+  column = ink_model.read_labels(key).filter(label => (label.at.x - low.x).abs() < 40.0)
   above = column.filter(label => high.y < label.at.y < high.y + 40.0)
   expect above.map(label => copy label.words) == ["{letter}: {heading}"]
   below = column.filter(label => low.y - 100.0 < label.at.y < low.y)
@@ -84,14 +84,14 @@ test "the key names the box that folds up, and numbers its edges" (
 ) {
   question = Question(solid, seed, level)
   key = draw(question)
-  answer = paper.between(key, "the answer is ", "<")
-  expect paper.read_labels(key)[0].words == "Key: the answer is {answer}"
+  answer = ink_model.between(key, "the answer is ", "<")
+  expect ink_model.read_labels(key)[0].words == "Key: the answer is {answer}"
   expect key.count("This one folds up") == 1
   check_panel(key, answer, "This one folds up")
   for drawing in [sheet.draw(question), key] {
-    folded = paper.fold(paper.read_faces(drawing, "pattern"))
+    folded = ink_model.fold(ink_model.read_faces(drawing, "pattern"))
     for letter in letters {
-      expect folded.can_show(paper.read_faces(drawing, "choice-{letter}")) == (letter == answer)
+      expect folded.can_show(ink_model.read_faces(drawing, "choice-{letter}")) == (letter == answer)
     }
   }
 
@@ -120,10 +120,10 @@ test "the key has the same pattern and boxes as the question sheet" (
   key = draw(question)
   printed = sheet.draw(question)
   for id in ["pattern", "choice-A", "choice-B", "choice-C", "choice-D"] {
-    expect is_same_drawing(paper.read_faces(key, id), paper.read_faces(printed, id))
+    expect is_same_drawing(ink_model.read_faces(key, id), ink_model.read_faces(printed, id))
   }
 
-  paper.check_dashes(key)
+  ink_model.check_dashes(key)
 }
 
 fn symbol_name(face: Face) -> Text { portraits.name_of(face.color) }
@@ -138,7 +138,7 @@ fn flipped(face: Face) -> Face {
 
 // Whether these faces go clockwise around a corner once the pattern is folded.
 fn really_go_clockwise(key: Str, view: [Face]) -> Bool {
-  folded = paper.fold(paper.read_faces(key, "pattern"))
+  folded = ink_model.fold(ink_model.read_faces(key, "pattern"))
   corners = view.map(shown => {
     at = folded.faces.find_where(face => face.color == shown.color) else panic("it's there")
     copy folded.space[at]
@@ -231,9 +231,9 @@ fn true_sentences(key: Str, shown: [Face], mended: [Face]) -> List<Text> {
 // Returns each true way to name a numbered edge where a box has two faces that can't meet like
 // that.
 fn true_edge_clues(key: Str, shown: [Face], mended: [Face]) -> List<Text> {
-  folded = paper.fold(paper.read_faces(key, "pattern"))
+  folded = ink_model.fold(ink_model.read_faces(key, "pattern"))
   var clues = List<Text>()
-  for (a, b) in paper.touching_pairs(shown).flat_map(((a, b)) => [(a, b), (b, a)]) {
+  for (a, b) in ink_model.touching_pairs(shown).flat_map(((a, b)) => [(a, b), (b, a)]) {
     edge = meeting_edge(key, mended[a], mended[b]) else panic("a true view's faces meet")
     if edge == "the fold" or folded.can_show([shown[a], shown[b]]) { continue }
     start = "It goes wrong at {edge}, where the {symbol_name(mended[a])}"
@@ -250,15 +250,15 @@ fn true_edge_clues(key: Str, shown: [Face], mended: [Face]) -> List<Text> {
 
 fn check_explanations(solid: Solid, seed: Int, level: Level) {
   key = draw(Question(solid, seed, level))
-  folded = paper.fold(paper.read_faces(key, "pattern"))
+  folded = ink_model.fold(ink_model.read_faces(key, "pattern"))
   for letter in letters {
-    shown = paper.read_faces(key, "choice-{letter}")
+    shown = ink_model.read_faces(key, "choice-{letter}")
     if folded.can_show(shown) { continue }
-    mended = paper.read_faces(key, "mended-{letter}")
+    mended = ink_model.read_faces(key, "mended-{letter}")
     expect folded.can_show(mended)
     check_box_labels(key, "mended-{letter}", "labels-{letter}")
-    expect paper.caption_below(key, shown) == "as shown"
-    expect paper.caption_below(key, mended) == "as it really folds"
+    expect ink_model.caption_below(key, shown) == "as shown"
+    expect ink_model.caption_below(key, mended) == "as it really folds"
 
     // The box has one flaw, which its heading names.
     mistakes =
@@ -267,10 +267,10 @@ fn check_explanations(solid: Solid, seed: Int, level: Level) {
     check_panel(key, letter, mistakes[0].heading)
 
     // Just the faces that differ are outlined.
-    outlines = paper.group(key, "flaw-{letter}")
+    outlines = ink_model.group(key, "flaw-{letter}")
       .trim()
       .lines()
-      .map(line => paper.read_points(paper.attribute(line, "points")))
+      .map(line => ink_model.read_points(ink_model.attribute(line, "points")))
     for at, face in shown {
       is_outlined = outlines.any(points => face.corners.all(corner => points.has(corner)))
       expect is_outlined == not face.matches(mended[at], 0)
@@ -278,7 +278,7 @@ fn check_explanations(solid: Solid, seed: Int, level: Level) {
 
     // A fifth row would run into the next panel.
     expect read_labels(key, "explanation-{letter}").size <= 4
-    text = paper.read_paragraph(key, "explanation-{letter}")
+    text = ink_model.read_paragraph(key, "explanation-{letter}")
     sentences = text.trim_suffix(".").split_text(". ").map(sentence => copy sentence)
     allowed = true_sentences(key, shown, mended)
     expect sentences.size == 2
@@ -321,7 +321,7 @@ test "that holds for the first hundred seeds of each solid" {
 }
 
 test "a clue's order leaves out a face that should be out of sight" {
-  expect paper.read_paragraph(draw(Question(:cube, 8)), "explanation-B")
+  expect ink_model.read_paragraph(draw(Question(:cube, 8)), "explanation-B")
     == "The letter F has changed places with the double arrow, and should be out of sight. The double arrow, cross and ring should go clockwise around their corner, in that order."
 }
 
@@ -335,6 +335,6 @@ test "the order for a swap of two faces in sight hasn't changed" {
   )
 
   key = draw(Question(solid, seed))
-  texts = letters.map(letter => paper.read_paragraph(key, "explanation-{letter}"))
+  texts = letters.map(letter => ink_model.read_paragraph(key, "explanation-{letter}"))
   expect texts.any(text => text.contains("{order} should go clockwise"))
 }

@@ -2,8 +2,8 @@
 //   [--answers LETTERS] [--list]
 import cli
 import io
-import ./booklet
 import ./key
+import ./paper_drawing
 import ./practice_paper { Levels, Paper, PaperSeed, Plan, QuestionCount, Solids }
 import ./question { Answer, Level, Question }
 import ./sheet
@@ -63,7 +63,7 @@ fn read_answers(text: Str, count: QuestionCount) -> List<Answer> {
       'B' | 'b' => 1
       'C' | 'c' => 2
       'D' | 'd' => 3
-      _ if text.equals_no_case_ascii(booklet.hidden_answers) => fail Misuse.hidden_answers
+      _ if text.equals_no_case_ascii(paper_drawing.hidden_answers) => fail Misuse.hidden_answers
       else => fail Misuse.answer_letter
     })
   }
@@ -100,7 +100,11 @@ fn run(job: Job, options: Options) {
     }
     :paper(plan) => {
       paper = make_paper(plan)
-      write_sheets(options, () => booklet.draw_paper(paper), () => booklet.draw_key(paper))
+      write_sheets(
+        options,
+        () => paper_drawing.draw_paper(paper),
+        () => paper_drawing.draw_key(paper),
+      )
     }
     :list(plan) => {
       paper = make_paper(plan)

@@ -1,7 +1,7 @@
 // These tests run the real main on a simulated machine.
 import crc { crc32 }
 import server/scenarios { CommandResult, read_file, run_command }
-import ./paper
+import ./ink_model
 
 fn with_tool(scene: fn()) { scenarios.run(main, autostart: false, scene) }
 
@@ -29,7 +29,7 @@ test "both sheets of a hard question say so, and standard is the default" with s
 test "by default it draws a new cube, whose sheet names the seed that repeats it" with scenarios {
   with_tool(() => {
     first = run_command("").stdout
-    seed = paper.between(first, ">cube, seed ", "<")
+    seed = ink_model.between(first, ">cube, seed ", "<")
     expect run_command("--seed {seed}").stdout == first
     expect run_command("").stdout != first
   })
@@ -38,7 +38,7 @@ test "by default it draws a new cube, whose sheet names the seed that repeats it
 test "the key belongs to the question, even when the seed is random" with scenarios {
   with_tool(() => {
     printed = run_command("--key k.svg").stdout
-    seed = paper.between(printed, ">cube, seed ", "<").to_int() else panic("it names its seed")
+    seed = ink_model.between(printed, ">cube, seed ", "<").to_int() else panic("it names its seed")
     expect printed == sheet.draw(Question(:cube, seed))
     expect read_file("k.svg") == key.draw(Question(:cube, seed))
   })
@@ -101,13 +101,14 @@ test "--list prints a line for each question" with scenarios {
 test "a paper is printed or saved, and the options that it shows make it again" with scenarios {
   with_tool(() => {
     printed = run_command("--questions 3 --solid mixed --level mixed --key k.html").stdout
-    options = paper.between(printed, ">whichbox ", "<")
+    options = ink_model.between(printed, ">whichbox ", "<")
     expect run_command("{options} -o again.html -k again-k.html") == CommandResult {}
     expect read_file("again.html") == printed and read_file("again-k.html") == read_file("k.html")
 
     seed = options.cut_last(' ').1?.to_int() else panic("it ends with the seed")
-    made = Paper(Plan { count: 3, solids: :mixed, levels: :mixed, seed })
-    expect printed == booklet.draw_paper(made) and read_file("k.html") == booklet.draw_key(made)
+    paper = Paper(Plan { count: 3, solids: :mixed, levels: :mixed, seed })
+    expect printed == paper_drawing.draw_paper(paper)
+      and read_file("k.html") == paper_drawing.draw_key(paper)
     expect run_command("--questions 3 --solid mixed --level mixed").stdout != printed
   })
 }
@@ -237,11 +238,11 @@ test "a single question has its letter, and its sheet's seed gives its key" with
   options = each("--solid cube", "--solid octahedron --level hard")
   with_tool(() => {
     printed = run_command("{options} {seed} --answers {letter} --key k.svg").stdout
-    folded = paper.fold(paper.read_faces(printed, "pattern"))
-    expect folded.can_show(paper.read_faces(printed, "choice-{letter.upper_ascii()}"))
+    folded = ink_model.fold(ink_model.read_faces(printed, "pattern"))
+    expect folded.can_show(ink_model.read_faces(printed, "choice-{letter.upper_ascii()}"))
     expect read_file("k.svg")?.contains(">Key: the answer is {letter.upper_ascii()}<") == true
 
-    printed_seed = paper.between(printed, ", seed ", "<").cut(',').0
+    printed_seed = ink_model.between(printed, ", seed ", "<").cut(',').0
     expect run_command("{options} --seed {printed_seed} --key again.svg").stdout == printed
     expect read_file("again.svg") == read_file("k.svg")
   })
@@ -253,11 +254,11 @@ test "with --answers, the key's options make the paper again, and the paper's gi
     printed = run_command("--questions 3 --solid mixed --answers dAb --key k.html").stdout
     key_file = read_file("k.html") else panic("it was saved")
     expect key_file.contains("<li>1. D</li>\n<li>2. A</li>\n<li>3. B</li>")
-    expect run_command("{paper.between(key_file, ">whichbox ", "<")} -k again.html").stdout
+    expect run_command("{ink_model.between(key_file, ">whichbox ", "<")} -k again.html").stdout
       == printed
     expect read_file("again.html") == key_file
 
-    refused = run_command("{paper.between(printed, ">whichbox ", "<")} -k wrong.html")
+    refused = run_command("{ink_model.between(printed, ">whichbox ", "<")} -k wrong.html")
     expect refused.exit_code == 2 and refused.stderr.contains("--answers")
     expect read_file("wrong.html") is none
   })
@@ -294,7 +295,7 @@ test "whatever a paper shows, typing it gives the right key or says how to get t
     printed = run_command("{plan}{chosen} --key lost.html").stdout
     lost = read_file("lost.html") else panic("it was saved")
 
-    options = paper.between(printed, ">whichbox ", "<")
+    options = ink_model.between(printed, ">whichbox ", "<")
     typed = run_command("{options} --key found.html")
     if is_chosen {
       expect typed.exit_code == 2 and read_file("found.html") is none
@@ -305,12 +306,13 @@ test "whatever a paper shows, typing it gives the right key or says how to get t
 
     expect read_file("found.html") == lost
 
-    sources = paper.read_labels(printed).filter(label => label.words.contains(", seed "))
+    sources = ink_model.read_labels(printed).filter(label => label.words.contains(", seed "))
     expect sources.size == card.size
     for at, source in sources {
       [solid, own_seed, level] = source.words.split_text(", ").list() else panic("three parts")
       _ = run_command("--solid {solid} --{own_seed} --level {level} --key one.svg")
-      expect read_file("one.svg") == paper.between(lost, "<h2>Question {at + 1}</h2>\n", "</div>")
+      expect read_file("one.svg")
+        == ink_model.between(lost, "<h2>Question {at + 1}</h2>\n", "</div>")
     }
   })
 }

@@ -8,7 +8,7 @@ import ./question { Question }
 import ./solid { Side, SideCount }
 import ./svg { Pen }
 
-const paper = "#fdf6e3"
+const face_color = "#fdf6e3"
 
 // Returns each face's corners on the page. The pattern is turned whichever way makes it largest in
 // a frame of this size.
@@ -42,7 +42,7 @@ fn scale_to_fit(tiles: [Polygon], size: Point) -> F64 {
 pub fn draw(question: Question, faces: [Polygon]) -> Html {
   var parts = List<Html>()
   for face, picture in question.decoration.pictures {
-    parts.push(svg.polygon(faces[face], paper))
+    parts.push(svg.polygon(faces[face], face_color))
     parts.push(svg.shape(outline.on_face(picture, faces[face]), outline.color(picture.symbol)))
   }
 

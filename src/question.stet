@@ -3,9 +3,9 @@ part comparison, hard, replacement
 
 import random { Rng }
 import ./decoration { Decoration, View, decorate, is_edge_possible, is_possible }
+import ./edge_check
 import ./geometry { is_rotation }
 import ./net { Net, cut_sets, random_net, unfold }
-import ./on_paper
 import ./solid { Arrival, Edge, Rotation, Solid }
 import ./symbol { Picture }
 
@@ -19,7 +19,8 @@ pub type Flaw =
 // `view` shows the solid after the rotation, with the flaw if there is one.
 pub data Choice { rotation: Rotation, flaw: Flaw?, view: View }
 
-// A standard question's false boxes can often be ruled out on paper. A hard one's never can.
+// A standard question's false boxes can often be ruled out edge by edge, without folding. A hard
+// one's never can, though README.md gives other shortcuts.
 pub type Level = standard | hard
 
 pub type Question {
@@ -39,9 +40,9 @@ pub type Question {
   // Each box differs from a true view of the solid by its flaw, and by nothing else.
   claim every choice in @choices { is_as_reported(@decoration, choice) }
   claim if @level is :hard { is_hard(@decoration, @net.cuts, @choices) }
-  // No box of a hard question can be ruled out on paper.
+  // No box of a hard question can be ruled out edge by edge.
   claim every choice in @choices {
-    if @level is :hard { on_paper.has_matching(@decoration, @net.cuts, choice.view) }
+    if @level is :hard { edge_check.has_matching(@decoration, @net.cuts, choice.view) }
   }
 
 pub spec fn is_as_reported(decoration: Decoration, choice: Choice) -> Bool {

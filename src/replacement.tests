@@ -1,4 +1,4 @@
-import ./paper
+import ./ink_model
 import ./sheet { letters }
 
 test "a replacement folds up into the wanted box, and its printed seed makes it again" (
@@ -9,11 +9,12 @@ test "a replacement folds up into the wanted box, and its printed seed makes it 
 ) {
   set_time_limit(120s)
   drawing = sheet.draw(Question(solid, seed, level).replacement(answer, []))
-  folded = paper.fold(paper.read_faces(drawing, "pattern"))
-  possible = letters.filter(letter => folded.can_show(paper.read_faces(drawing, "choice-{letter}")))
+  folded = ink_model.fold(ink_model.read_faces(drawing, "pattern"))
+  possible =
+    letters.filter(letter => folded.can_show(ink_model.read_faces(drawing, "choice-{letter}")))
   expect possible == [letters[answer]]
 
-  source = paper.between(drawing, ">{solid.name}, seed ", "<")
+  source = ink_model.between(drawing, ">{solid.name}, seed ", "<")
   printed_seed = source.cut(',').0.to_int() else panic("it names its seed")
   expect drawing == sheet.draw(Question(solid, printed_seed, level))
 }

@@ -1,8 +1,8 @@
 // A coach can make a key from the seed on last month's sheet, so what a seed gives must never
 // change. If one of these fails, old sheets would get the wrong key, so don't just update it.
 import crc { crc32 }
+import ./ink_model
 import ./key
-import ./paper
 import ./question { Level, Question }
 import ./sheet { letters }
 import ./solid { Solid }
@@ -10,9 +10,9 @@ import ./solid { Solid }
 // Returns the key's answer, and what it says of each false box.
 fn verdicts(solid: Solid, seed: Int) -> List<Text> {
   drawing = key.draw(Question(solid, seed))
-  answer = paper.between(drawing, "the answer is ", "<")
+  answer = ink_model.between(drawing, "the answer is ", "<")
   letters.map(letter => {
-    words = paper.read_paragraph(drawing, "explanation-{letter}")
+    words = ink_model.read_paragraph(drawing, "explanation-{letter}")
     if letter == answer { "{letter}: the answer" } else { "{letter}: {words.cut('.').0}" }
   })
 }
@@ -48,12 +48,12 @@ fn fingerprint(solid: Solid, seeds: [Int], level: Level = :standard) -> u32 {
     question = Question(solid, seed, level)
     drawing = sheet.draw(question)
     for id in ["pattern", "choice-A", "choice-B", "choice-C", "choice-D"] {
-      for face in paper.read_faces(drawing, id) {
+      for face in ink_model.read_faces(drawing, id) {
         for point in face.corners + face.ink { sum = crc32(sum, "{point.x},{point.y} ") }
       }
     }
 
-    for label in paper.read_labels(paper.group(key.draw(question), "pattern-labels")) {
+    for label in ink_model.read_labels(ink_model.group(key.draw(question), "pattern-labels")) {
       sum = crc32(sum, "{label.words} at {label.at.x},{label.at.y} ")
     }
   }

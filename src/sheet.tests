@@ -1,12 +1,13 @@
-import ./paper
+import ./ink_model
 import ./question { Level }
 import ./solid { Solid }
 
 fn check_by_folding(solid: Solid, seed: Int, level: Level) {
   question = Question(solid, seed, level)
   sheet = draw(question)
-  folded = paper.fold(paper.read_faces(sheet, "pattern"))
-  possible = letters.filter(letter => folded.can_show(paper.read_faces(sheet, "choice-{letter}")))
+  folded = ink_model.fold(ink_model.read_faces(sheet, "pattern"))
+  possible =
+    letters.filter(letter => folded.can_show(ink_model.read_faces(sheet, "choice-{letter}")))
   expect possible == [letters[question.answer]]
 }
 
@@ -24,7 +25,7 @@ test "that holds for the first hundred seeds of each solid" {
 }
 
 // Two convex faces are apart if one of them has a side with all of the other on its right.
-fn is_beyond_a_side(a: paper.Face, b: paper.Face) -> Bool {
+fn is_beyond_a_side(a: ink_model.Face, b: ink_model.Face) -> Bool {
   for i, from in a.corners {
     along = (a.corner(i + 1) - from).normalize_or_zero()
     if b.corners.all(point => along.cross(point - from) < 0.1) { return true }
@@ -35,8 +36,8 @@ fn is_beyond_a_side(a: paper.Face, b: paper.Face) -> Bool {
 
 test "no printed faces overlap, or leave the margins" (solid: Solid, seed: Int, level: Level) {
   sheet = draw(Question(solid, seed, level))
-  faces = paper.read_faces(sheet, "pattern")
-    + letters.flat_map(letter => paper.read_faces(sheet, "choice-{letter}"))
+  faces = ink_model.read_faces(sheet, "pattern")
+    + letters.flat_map(letter => ink_model.read_faces(sheet, "choice-{letter}"))
   for at, a in faces {
     expect faces[..at].all(b => is_beyond_a_side(a, b) or is_beyond_a_side(b, a))
     expect a.corners.all(point => 30.0 < point.x < 810.0 and 100.0 < -point.y < 770.0)
@@ -45,10 +46,10 @@ test "no printed faces overlap, or leave the margins" (solid: Solid, seed: Int, 
 
 // Leaves out each symbol, and the positions, which are all that should tell the boxes apart.
 fn styles(sheet: Str, letter: Str) -> List<Text> {
-  paper.group(sheet, "choice-{letter}")
+  ink_model.group(sheet, "choice-{letter}")
     .lines()
     .filter(line => line.contains(" points="))
-    .map(line => line.replace(paper.attribute(line, "points"), ""))
+    .map(line => line.replace(ink_model.attribute(line, "points"), ""))
 }
 
 test "the four boxes are drawn in the same style" (solid: Solid, seed: Int, level: Level) {
@@ -61,13 +62,13 @@ test "the pattern's folds are dashed, and its outline is solid" (
   seed: Int,
   level: Level,
 ) {
-  paper.check_dashes(draw(Question(solid, seed, level)))
+  ink_model.check_dashes(draw(Question(solid, seed, level)))
 }
 
 test "each box has its own letter below it" (solid: Solid, seed: Int, level: Level) {
   sheet = draw(Question(solid, seed, level))
   for letter in ["A", "B", "C", "D"] {
-    expect paper.caption_below(sheet, paper.read_faces(sheet, "choice-{letter}")) == letter
+    expect ink_model.caption_below(sheet, ink_model.read_faces(sheet, "choice-{letter}")) == letter
   }
 }
 
@@ -75,7 +76,7 @@ fn without_seed_pattern_or_symbols(solid: Solid, seed: Int, level: Level) -> Lis
   sheet = draw(Question(solid, seed, level))
   sheet
     .replace(">{solid.name}, seed {seed}", ">")
-    .replace(paper.group(sheet, "pattern"), "")
+    .replace(ink_model.group(sheet, "pattern"), "")
     .lines()
     .filter(line => not line.starts_with("<path"))
     .map(line => copy line)
@@ -96,12 +97,12 @@ test "faces of hard boxes that look the same list their points in the same order
   solid = each(Solid.all)
   for seed in 0..30 {
     sheet = draw(Question(solid, seed, :hard))
-    boxes = letters.map(letter => paper.read_faces(sheet, "choice-{letter}"))
+    boxes = letters.map(letter => ink_model.read_faces(sheet, "choice-{letter}"))
     for place in 0..solid.shown_count {
       faces = boxes.map(box => copy box[place])
       for a in faces {
         for b in faces.filter(other => a.matches(other, 0)) {
-          expect paper.is_near(a.ink[0] - a.corner(0), b.ink[0] - b.corner(0))
+          expect ink_model.is_near(a.ink[0] - a.corner(0), b.ink[0] - b.corner(0))
         }
       }
     }

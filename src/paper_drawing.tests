@@ -1,5 +1,5 @@
 import crc { crc32 }
-import ./paper { between }
+import ./ink_model { between }
 import ./practice_paper { Levels, PaperSeed, Solids }
 import ./question { Answer }
 
@@ -37,15 +37,15 @@ test "they agree when the answers are chosen too" {
   check_agreement(Paper(Plan { count: 6, solids: :mixed, levels: :mixed, seed, answers }))
 }
 
-fn check_agreement(made: Paper) {
-  count = made.plan.count
-  pages = pages_of(draw_paper(made))
-  key_pages = pages_of(draw_key(made))
+fn check_agreement(paper: Paper) {
+  count = paper.plan.count
+  pages = pages_of(draw_paper(paper))
+  key_pages = pages_of(draw_key(paper))
   expect pages.size == (count + 1) / 2 and key_pages.size == count + 1
   expect pages.sum(page => read_questions(page).size) == count
 
   answers = between(key_pages[0], "<ul class=\"answers\">\n", "</ul>").lines()
-  lines = made.list()
+  lines = paper.list()
   expect answers.size == count and lines.lines().size == count
   for at, line in lines.lines() {
     [number, solid, level, question_seed, letter] = line.split(' ').list() else panic("five words")
@@ -54,37 +54,37 @@ fn check_agreement(made: Paper) {
     (heading, question) = read_questions(pages[at / 2])[at % 2]
     [(key_heading, explained)] = read_questions(key_pages[at + 1]) else panic("one to a page")
     expect heading == "Question {number}" and key_heading == heading
-    expect drawings(question) == drawings(sheet.draw(made.questions[at]))
-    expect explained == key.draw(made.questions[at])
+    expect drawings(question) == drawings(sheet.draw(paper.questions[at]))
+    expect explained == key.draw(paper.questions[at])
 
     source = ">{solid}, seed {question_seed}{if level == "hard" { ", hard" } else { "" }}<"
     expect explained.contains(source)
     expect question.contains(">{solid}, seed {question_seed}, {level}<")
     expect explained.contains(">Key: the answer is {letter}<")
-    folded = paper.fold(paper.read_faces(question, "pattern"))
-    expect folded.can_show(paper.read_faces(question, "choice-{letter}"))
+    folded = ink_model.fold(ink_model.read_faces(question, "pattern"))
+    expect folded.can_show(ink_model.read_faces(question, "choice-{letter}"))
   }
 }
 
 test "the first pages show the options, and the paper's has a line for a name" {
-  made = Paper(Plan { count: 3, solids: :mixed, levels: :hard, seed: 12 })
+  paper = Paper(Plan { count: 3, solids: :mixed, levels: :hard, seed: 12 })
   options = ">whichbox --questions 3 --solid mixed --level hard --seed 12<"
-  first_page = pages_of(draw_paper(made))[0]
+  first_page = pages_of(draw_paper(paper))[0]
   expect first_page.contains(options) and first_page.contains(">Name<")
-  expect pages_of(draw_key(made))[0].contains(options)
+  expect pages_of(draw_key(paper))[0].contains(options)
 }
 
 test "only the key shows the chosen letters" {
-  made = Paper(Plan { count: 3, solids: :cube, levels: :standard, seed: 12, answers: [3, 0, 1] })
+  paper = Paper(Plan { count: 3, solids: :cube, levels: :standard, seed: 12, answers: [3, 0, 1] })
   options = ">whichbox --questions 3 --solid cube --level standard --seed 12 --answers"
-  expect pages_of(draw_paper(made))[0].contains("{options} SEE-KEY<")
-  expect pages_of(draw_key(made))[0].contains("{options} DAB<")
+  expect pages_of(draw_paper(paper))[0].contains("{options} SEE-KEY<")
+  expect pages_of(draw_key(paper))[0].contains("{options} DAB<")
 }
 
 // Only a ticket that lets these files change may change their sums.
 test "a paper and its key haven't changed by a byte, if no answers are chosen" {
-  made = Paper(Plan { count: 6, solids: :mixed, levels: :mixed, seed: 3 })
-  expect crc32(0, draw_paper(made)) == 2043567590 and crc32(0, draw_key(made)) == 3880327707
+  paper = Paper(Plan { count: 6, solids: :mixed, levels: :mixed, seed: 3 })
+  expect crc32(0, draw_paper(paper)) == 2043567590 and crc32(0, draw_key(paper)) == 3880327707
 }
 
 fn without_drawings_or_seeds(
@@ -92,9 +92,9 @@ fn without_drawings_or_seeds(
   answers: List<Answer>? = none,
   levels: Levels = :mixed,
 ) -> Text {
-  made = Paper(Plan { count: 5, solids: :mixed, levels, seed, answers })
-  var file = draw_paper(made).replace("--seed {seed}", "--seed ")
-  for question in made.questions {
+  paper = Paper(Plan { count: 5, solids: :mixed, levels, seed, answers })
+  var file = draw_paper(paper).replace("--seed {seed}", "--seed ")
+  for question in paper.questions {
     file = file.replace(drawings(sheet.draw(question)), "").replace(", seed {question.seed},", ",")
   }
 
@@ -123,8 +123,8 @@ test "that holds with hard questions too" {
 }
 
 test "neither file refers to anything outside it" {
-  made = Paper(Plan { count: 3, solids: :mixed, levels: :mixed, seed: 1 })
-  file = each(draw_paper(made), draw_key(made))
+  paper = Paper(Plan { count: 3, solids: :mixed, levels: :mixed, seed: 1 })
+  file = each(draw_paper(paper), draw_key(paper))
   expect not ["href", "src=", "url(", "@import", "<script"].any(word => file.contains(word))
 }
 
@@ -133,15 +133,15 @@ fn printed_sizes(file: Str, page: Str, words: Str) -> List<F64> {
   millimeters = between(file, ".question svg \{ height: ", "mm").to_float() else panic("a height")
   units = between(page, "viewBox=\"0 0 840 ", "\"").to_float() else panic("a height")
   page.lines().filter(line => line.starts_with("<text") and line.contains(words)).map(line => {
-    size = paper.attribute(line, "font-size").to_float() else panic("a size")
+    size = ink_model.attribute(line, "font-size").to_float() else panic("a size")
     size * millimeters / units * 72.0 / 25.4
   })
 }
 
 test "a paper's instructions print at 10 points or more, and its seeds at 9" {
-  made = Paper(Plan { count: 4, solids: :cube, levels: :standard, seed: 7, answers: [1, 3, 0, 2] })
-  file = draw_paper(made)
-  for at, question in made.questions {
+  paper = Paper(Plan { count: 4, solids: :cube, levels: :standard, seed: 7, answers: [1, 3, 0, 2] })
+  file = draw_paper(paper)
+  for at, question in paper.questions {
     page = pages_of(file)[at / 2]
     expect printed_sizes(file, page, "pictures on the outside").any(size => size >= 10.0)
     expect printed_sizes(file, page, "can you make?").any(size => size >= 10.0)

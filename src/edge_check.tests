@@ -1,4 +1,4 @@
-import ./paper
+import ./ink_model
 import ./question { Question }
 import ./sheet { letters }
 import ./solid { Solid }
@@ -8,20 +8,20 @@ test "a box passes just when its ink does, and the true box always passes" {
   for seed in 0..200 {
     question = Question(solid, seed)
     drawing = sheet.draw(question)
-    pattern = paper.read_faces(drawing, "pattern")
+    pattern = ink_model.read_faces(drawing, "pattern")
     for at, choice in question.choices {
-      box = paper.read_faces(drawing, "choice-{letters[at]}")
+      box = ink_model.read_faces(drawing, "choice-{letters[at]}")
       is_passed = passes(question.decoration, question.net.cuts, choice.view)
-      expect is_passed == paper.passes_on_paper(pattern, box)
+      expect is_passed == ink_model.passes_edge_check(pattern, box)
       expect is_passed or at != question.answer
       expect unjoined_count(question.decoration, question.net.cuts, choice.view)
-        == paper.count_unjoined(pattern, box)
+        == ink_model.count_unjoined(pattern, box)
     }
   }
 }
 
 // The share of standard questions whose false boxes can all be ruled out without folding.
-fn percent_solved_on_paper(solid: Solid) -> Int {
+fn percent_solved_edge_by_edge(solid: Solid) -> Int {
   solved = List.filled_by(1500, seed => Question(solid, seed)).count(question => {
     question.choices.count(choice => passes(question.decoration, question.net.cuts, choice.view))
       == 1
@@ -31,7 +31,7 @@ fn percent_solved_on_paper(solid: Solid) -> Int {
 }
 
 // The owner measured these, so they show that `passes` is the check that was meant.
-test percent_solved_on_paper {
+test percent_solved_edge_by_edge {
   :cube        => 83
   :tetrahedron => 67
   :octahedron  => 99

@@ -4,7 +4,7 @@ import ./key
 import ./practice_paper { Paper, Plan }
 import ./sheet { letters }
 
-const style: Html = embed "booklet_style.html"
+const style: Html = embed "paper_style.html"
 
 // These two are apart from the rest of the style, since a key's bytes mustn't change. A question's
 // number lines up with its title, and a hundred letters don't fit on one line.

@@ -1,4 +1,5 @@
-// What a candidate can tell about a box from the flat pattern, without folding it.
+// Checks a box edge by edge against the flat pattern's folds and cuts, as a candidate can without
+// folding it.
 import ./decoration { Decoration, is_seen }
 import ./solid { Arrival, Rotation, Side, Solid }
 import ./symbol { Picture }

@@ -234,14 +234,14 @@ pub fn count_unjoined(pattern: [Face], view: [Face]) -> Int {
   })
 }
 
-// What a person can check without folding. It tries every way to lay the view's faces on the
-// pattern's. `shifts` says how the first few have been turned.
-pub fn passes_on_paper(pattern: [Face], view: [Face], shifts: [Int] = []) -> Bool {
+// What a person can check edge by edge, without folding. It tries every way to lay the view's faces
+// on the pattern's. `shifts` says how the first few have been turned.
+pub fn passes_edge_check(pattern: [Face], view: [Face], shifts: [Int] = []) -> Bool {
   sides = view[0].corners.size
   if view.get(shifts.size) is some(next) {
     return List.filled_by(sides, shift => shift).any(shift => {
       next.matches(pattern[find_face(pattern, next)], shift)
-        and passes_on_paper(pattern, view, shifts + [shift])
+        and passes_edge_check(pattern, view, shifts + [shift])
     })
   }
 
