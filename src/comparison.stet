@@ -1,4 +1,5 @@
-// Says whether two seeds have given the same question, as now and then they do.
+// Says whether two boxes are the same, and whether two seeds have given the same question, as now
+// and then they do.
 part of question
 
 pub fn Question.is_same_as(self, other: Question) -> Bool {
@@ -23,4 +24,30 @@ fn Question.has_pattern_of(self, other: Question) -> Bool {
       @net.cuts.has(shape.edge_at(solid.side_at(rotation, shape.edges[cut].first)))
     })
   })
+}
+
+// Whether two boxes look alike, however they're held. Turning a box about the middle of the view
+// brings each picture to the next place.
+fn is_same_box(solid: Solid, a: [Picture], b: [Picture]) -> Bool {
+  start = b.find_where(picture => picture.symbol == a[0].symbol) else return false
+  looks_the_same(solid, a, b[start..] + b[..start])
+}
+
+fn looks_the_same(solid: Solid, a: [Picture], b: [Picture]) -> Bool {
+  first_difference(solid, a, b) is none
+}
+
+fn first_difference(solid: Solid, a: [Picture], b: [Picture]) -> Size? {
+  for place, picture in a {
+    if not picture.looks_like(b[place], solid.side_count) { return place }
+  }
+
+  none
+}
+
+fn has_same_symbols(a: [Picture], b: [Picture]) -> Bool { unshared_symbol_count(a, b) == 0 }
+
+// Counts the symbols that `a` has and `b` doesn't.
+fn unshared_symbol_count(a: [Picture], b: [Picture]) -> Int {
+  a.count(picture => not b.any(other => other.symbol == picture.symbol))
 }

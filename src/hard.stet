@@ -74,24 +74,6 @@ fn shows_opposite_faces(decoration: Decoration, view: [Picture]) -> Bool {
   faces.any(a => faces.any(b => a != b and decoration.solid.shape().edge_between(a, b) is none))
 }
 
-// Turning a box about the middle of the view brings each picture to the next place.
-fn is_same_box(solid: Solid, a: [Picture], b: [Picture]) -> Bool {
-  start = b.find_where(picture => picture.symbol == a[0].symbol) else return false
-  looks_the_same(solid, a, b[start..] + b[..start])
-}
-
-fn looks_the_same(solid: Solid, a: [Picture], b: [Picture]) -> Bool {
-  first_difference(solid, a, b) is none
-}
-
-fn first_difference(solid: Solid, a: [Picture], b: [Picture]) -> Size? {
-  for place, picture in a {
-    if not picture.looks_like(b[place], solid.side_count) { return place }
-  }
-
-  none
-}
-
 // Whether to look for false boxes to go with a true one, which has so many pairs that no fold joins
 // and so many symbols that look the same after part of a turn. This only saves time, since the
 // boxes that it passes over are next to never kept.
@@ -120,7 +102,9 @@ fn propose_boxes(decoration: Decoration, edit rng: Rng) -> List<View>? {
   for rotation in rotations {
     for flaw in flaws {
       view = flawed_view(decoration, rotation, flaw)
-      if is_close(view, right)
+
+      // A box that had less in common with the rest would stand out.
+      if unshared_symbol_count(view, right) <= 1
           and is_hard_choice(decoration, cuts, Choice { rotation, flaw, view }, unjoined)
           and not decoration.can_show(view) {
         wrong.push(view)
@@ -136,12 +120,6 @@ fn propose_boxes(decoration: Decoration, edit rng: Rng) -> List<View>? {
 
   rng.shuffle(edit boxes)
   if boxes.size == 4 { boxes } else { none }
-}
-
-// Whether two views differ by at most one symbol. A box that had less in common with the rest would
-// stand out.
-fn is_close(a: [Picture], b: [Picture]) -> Bool {
-  a.count(picture => not b.any(other => other.symbol == picture.symbol)) <= 1
 }
 
 // How many ways to try of putting the other symbols on the faces that the answer hides. Giving up

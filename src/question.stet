@@ -175,10 +175,6 @@ fn is_fresh(decoration: Decoration, view: [Picture], others: [Choice]) -> Bool {
   })
 }
 
-fn has_same_symbols(a: [Picture], b: [Picture]) -> Bool {
-  a.all(picture => b.any(other => other.symbol == picture.symbol))
-}
-
 fn flaws_of_kind(solid: Solid, kind: FlawKind) -> List<Flaw> {
   claim every flaw in result { is_in_sight(solid, flaw) }
 
