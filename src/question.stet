@@ -1,5 +1,5 @@
 // Makes a question: a pattern, one true view of the folded solid, and three false ones.
-part comparison, hard, replacement
+part comparison, diagnosis, hard, hard_search, replacement
 
 import random { Rng }
 import ./decoration { Decoration, View, decorate, is_edge_possible, is_possible }
