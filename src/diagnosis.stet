@@ -3,7 +3,7 @@
 part of question
 
 // Returns none unless the answer is a true view, and each other box is false by one swap or turn.
-fn diagnose_boxes(decoration: Decoration, boxes: [View], answer: Size) -> List<Choice>? {
+fn diagnose_boxes(decoration: Decoration, boxes: [View], answer: Answer) -> List<Choice>? {
   claim if result is some(choices) {
     choices.size == boxes.size and every at, choice in choices {
       is_as_reported(decoration, choice)

@@ -1,6 +1,7 @@
+import ./answer { letters }
 import ./ink_model
 import ./question { Question }
-import ./sheet { letters }
+import ./sheet
 import ./solid { Solid }
 
 test "a box passes just when its ink does, and the true box always passes" {

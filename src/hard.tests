@@ -1,6 +1,7 @@
+import ./answer { letters }
 import ./ink_model { Face }
 import ./outline
-import ./sheet { letters }
+import ./sheet
 
 // Whether one drawn box would look like another if it were turned about the middle of the view.
 fn is_same_ink(a: [Face], b: [Face]) -> Bool {

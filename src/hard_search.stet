@@ -85,10 +85,10 @@ fn find_pattern(
   seed: Int,
   first: Decoration,
   boxes: [View],
-  answer: Size,
+  answer: Answer,
   edit rng: Rng,
 ) -> Question? {
-  proved require boxes.size == 4, answer < 4
+  proved require boxes.size == 4
   claim if result is some(question) {
     question.decoration.solid == first.solid and question.seed == seed and question.level == :hard
   }

@@ -2,12 +2,13 @@
 import markup
 import vectors { vec2 }
 import unicode/wrapping
+import ./answer { letters }
 import ./box_drawing
 import ./explanation { explain }
 import ./outline { Point, Polygon }
 import ./pattern_drawing
 import ./question { Choice, Flaw, Question }
-import ./sheet { letters, margin, width }
+import ./sheet { margin, width }
 import ./solid { Side }
 import ./svg { Font, Pen }
 

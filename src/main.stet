@@ -2,10 +2,11 @@
 //   [--answers LETTERS] [--list]
 import cli
 import io
+import ./answer { Answer, are_spelled, from_letters }
 import ./key
 import ./paper_drawing
 import ./practice_paper { Levels, Paper, PaperSeed, Plan, QuestionCount, Solids }
-import ./question { Answer, Level, Question }
+import ./question { Level, Question }
 import ./sheet
 import ./solid { Solid }
 
@@ -44,28 +45,17 @@ table Misuse      | message: LogLine {
   saved_list      | "--list can't go with --out or --key"
   answer_letter   | "--answers takes only the letters A to D, with nothing between them"
   answer_count    | "--answers needs one letter for each question"
-  hidden_answers  | "--answers SEE-KEY stands for the paper's letters, and leaving the option off gives the key to other questions. Either type the letters in its place, or make each question's key from its own seed: give just the --solid, --seed and --level that are printed above it, and --key"
+  see_key_typed   | "--answers SEE-KEY stands for the paper's letters, and leaving the option off gives the key to other questions. Either type the letters in its place, or make each question's key from its own seed: give just the --solid, --seed and --level that are printed above it, and --key"
 }
 
 fn read_answers(text: Str, count: QuestionCount) -> List<Answer> {
   claim succeeds
     == (text.size == count and every byte in text.bytes { byte is 'A'..='D' | 'a'..='d' })
-  claim if succeeds {
-    result.size == count and every at, answer in result {
-      text.bytes[at] == 'A' + answer or text.bytes[at] == 'a' + answer
-    }
-  }
+  claim if succeeds { result.size == count and are_spelled(result, text) }
 
-  var answers = List<Answer>()
-  for byte in text.bytes {
-    answers.push(match byte {
-      'A' | 'a' => 0
-      'B' | 'b' => 1
-      'C' | 'c' => 2
-      'D' | 'd' => 3
-      _ if text.equals_no_case_ascii(paper_drawing.hidden_answers) => fail Misuse.hidden_answers
-      else => fail Misuse.answer_letter
-    })
+  answers = from_letters(text) else {
+    if text.equals_no_case_ascii(paper_drawing.answers_placeholder) { fail Misuse.see_key_typed }
+    fail Misuse.answer_letter
   }
 
   if answers.size != count { fail Misuse.answer_count }

@@ -1,6 +1,7 @@
 // These tests run the real main on a simulated machine.
 import crc { crc32 }
 import server/scenarios { CommandResult, read_file, run_command }
+import ./answer { to_letters }
 import ./ink_model
 
 fn with_tool(scene: fn()) { scenarios.run(main, autostart: false, scene) }
@@ -288,7 +289,7 @@ test "whatever a paper shows, typing it gives the right key or says how to get t
   seed: PaperSeed,
 ) with scenarios {
   set_time_limit(120s)
-  letters = card.map(answer => sheet.letters[answer]).join("")
+  letters = to_letters(card)
   plan = "--questions {card.size} --solid {solids.name} --level {levels.name} --seed {seed}"
   chosen = if is_chosen { " --answers {letters}" } else { "" }
   with_tool(() => {

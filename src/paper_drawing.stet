@@ -1,8 +1,9 @@
 // Lays out a paper or its key as one HTML file, for a browser to print.
 import markup
+import ./answer { letters, to_letters }
 import ./key
 import ./practice_paper { Paper, Plan }
-import ./sheet { letters }
+import ./sheet
 
 const style: Html = embed "paper_style.html"
 
@@ -13,7 +14,7 @@ const letters_style: Html = "<style>.options \{ overflow-wrap: anywhere; }</styl
 
 // What a paper shows in place of the letters after --answers, which are its answers. Without the
 // option, its line of options would give the wrong key.
-pub const hidden_answers = "SEE-KEY"
+pub const answers_placeholder = "SEE-KEY"
 
 pub fn draw_paper(paper: Paper) -> Text {
   var pages = List<Html>()
@@ -21,7 +22,7 @@ pub fn draw_paper(paper: Paper) -> Text {
     var parts = List<Html>()
     if first == 0 {
       name: Html = "<p class=\"name\">Name</p>"
-      parts.push(header("Practice paper", paper.plan, hidden_answers, name))
+      parts.push(header("Practice paper", paper.plan, answers_placeholder, name))
     }
 
     for at in first..min(first + 2, paper.questions.size) {
@@ -42,7 +43,7 @@ pub fn draw_key(paper: Paper) -> Text {
   }
 
   list: Html = "<ul class=\"answers\">\n{answers}</ul>\n"
-  card = paper.questions.map(question => letters[question.answer]).join("")
+  card = to_letters(paper.questions.map(question => question.answer))
   styles: Html = if paper.plan.answers is none { style } else { "{style}{letters_style}" }
   document("Answer key", styles, [page([header("Answer key", paper.plan, card, ""), list])] + pages)
 }

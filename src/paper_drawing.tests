@@ -1,7 +1,7 @@
 import crc { crc32 }
+import ./answer { Answer }
 import ./ink_model { between }
 import ./practice_paper { Levels, PaperSeed, Solids }
-import ./question { Answer }
 
 fn pages_of(file: Str) -> List<Text> {
   file.split_text("<section>").map(page => page.cut_text("</section>").0.text())[1..]

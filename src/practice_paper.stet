@@ -1,6 +1,6 @@
 // A practice paper: a run of questions that one seed gives.
-import ./question { Answer, Level, Question, replacement_step }
-import ./sheet { letters }
+import ./answer { Answer, letters }
+import ./question { Level, Question, replacement_step }
 import ./solid { Solid }
 
 pub type QuestionCount = Int where 1 <= it <= 100

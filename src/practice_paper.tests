@@ -1,3 +1,5 @@
+import ./sheet
+
 fn levels_of(count: QuestionCount) -> Text {
   paper = Paper(Plan { count, solids: :octahedron, levels: :mixed, seed: 5 })
   paper.questions.map(question => question.level.name).join(" ")

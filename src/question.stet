@@ -2,6 +2,7 @@
 part comparison, diagnosis, hard, hard_search, replacement
 
 import random { Rng }
+import ./answer { Answer }
 import ./decoration { Decoration, View, decorate, is_edge_possible, is_possible }
 import ./edge_check
 import ./geometry { is_rotation }
@@ -29,9 +30,9 @@ pub type Question {
   pub readonly decoration: Decoration,
   pub readonly net: Net,
   pub readonly choices: List<Choice>,
-  pub readonly answer: Size,
+  pub readonly answer: Answer,
 }
-  claim @choices.size == 4 and @answer < 4
+  claim @choices.size == 4
   // The pattern is of the same solid as the boxes, and has a picture on each face.
   claim @net.solid == @decoration.solid and @decoration.pictures.size == @net.tiles.size
   // The answer can be folded from the pattern, and no other choice can.

@@ -4,9 +4,6 @@
 // replacement is an ordinary question, with a seed of its own.
 part of question
 
-// The position of a true box.
-pub type Answer = Int where 0 <= it <= 3
-
 // This is above the seed of any question in a paper, so no two of those share a replacement.
 pub const replacement_step = 1_000_000_000_000
 

@@ -1,5 +1,6 @@
+import ./answer { letters }
 import ./ink_model
-import ./sheet { letters }
+import ./sheet
 
 test "a replacement folds up into the wanted box, and its printed seed makes it again" (
   solid: Solid,

@@ -1,10 +1,11 @@
 // A coach can make a key from the seed on last month's sheet, so what a seed gives must never
 // change. If one of these fails, old sheets would get the wrong key, so don't just update it.
 import crc { crc32 }
+import ./answer { letters }
 import ./ink_model
 import ./key
 import ./question { Level, Question }
-import ./sheet { letters }
+import ./sheet
 import ./solid { Solid }
 
 // Returns the key's answer, and what it says of each false box.

@@ -1,6 +1,7 @@
 // The question sheet: the pattern above a row of four boxes.
 import markup
 import vectors { vec2 }
+import ./answer { letters }
 import ./box_drawing
 import ./decoration { View }
 import ./pattern_drawing
@@ -9,7 +10,6 @@ import ./svg { Font }
 
 pub const width = 840.0
 pub const margin = 40.0
-pub const letters = ["A", "B", "C", "D"]
 
 const sheet_title = "Which box folds up?"
 const how_to_fold = "Fold along the dashed lines, with the pictures on the outside."
