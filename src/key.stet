@@ -28,7 +28,7 @@ pub fn draw(question: Question) -> Text { picture(question).xml() }
 pub fn picture(question: Question) -> Html {
   title = "Key: the answer is {letters[question.answer]}"
   hint = "Edges with the same number meet when the pattern is folded."
-  var parts = sheet.heading(question, title, hint)
+  var parts = sheet.small_heading(question, title, hint)
 
   faces = pattern_drawing.lay_out(question, vec2(width / 2.0, 320.0), vec2(680.0, 380.0))
   parts.push(pattern_drawing.draw(question, faces))
