@@ -2,15 +2,9 @@
 import markup
 import ./answer { letters, to_letters }
 import ./key
+import ./paper_style
 import ./practice_paper { Paper, Plan }
 import ./sheet
-
-const style: Html = embed "paper_style.html"
-
-// These two are apart from the rest of the style, since a key's bytes mustn't change. A question's
-// number lines up with its title, and a hundred letters don't fit on one line.
-const paper_style: Html = "<style>.question h2 \{ padding-top: 0; }</style>\n"
-const letters_style: Html = "<style>.options \{ overflow-wrap: anywhere; }</style>\n"
 
 // What a paper shows in place of the letters after --answers, which are its answers. Without the
 // option, its line of options would give the wrong key.
@@ -20,10 +14,7 @@ pub fn draw_paper(paper: Paper) -> Text {
   var pages = List<Html>()
   for first in 0..paper.questions.size by 2 {
     var parts = List<Html>()
-    if first == 0 {
-      name: Html = "<p class=\"name\">Name</p>"
-      parts.push(header("Practice paper", paper.plan, answers_placeholder, name))
-    }
+    if first == 0 { parts.push(paper_header(paper.plan)) }
 
     for at in first..min(first + 2, paper.questions.size) {
       parts.push(numbered("question", at + 1, sheet.picture_for_paper(paper.questions[at])))
@@ -32,7 +23,7 @@ pub fn draw_paper(paper: Paper) -> Text {
     pages.push(page(parts))
   }
 
-  document("Practice paper", "{style}{paper_style}", pages)
+  document("Practice paper", paper_style.for_paper, pages)
 }
 
 pub fn draw_key(paper: Paper) -> Text {
@@ -43,22 +34,34 @@ pub fn draw_key(paper: Paper) -> Text {
   }
 
   list: Html = "<ul class=\"answers\">\n{answers}</ul>\n"
-  card = to_letters(paper.questions.map(question => question.answer))
-  styles: Html = if paper.plan.answers is none { style } else { "{style}{letters_style}" }
-  document("Answer key", styles, [page([header("Answer key", paper.plan, card, ""), list])] + pages)
+  style = if paper.plan.answers is none {
+    paper_style.for_key
+  } else {
+    paper_style.for_key_with_letters
+  }
+
+  document("Answer key", style, [page([key_header(paper.plan), list])] + pages)
 }
 
-// `answers` is what to show after --answers, if the plan has that option.
-fn header(title: Str, plan: Plan, answers: Str, extra: Html) -> Html {
-  options = "--questions {plan.count} --solid {plan.solids.name} --level {plan.levels.name}"
-  chosen = if plan.answers is none { "" } else { " --answers {answers}" }
-  """
-    <header>
-    <h1>{title}</h1>{extra}
-    <p class="options">whichbox {options} --seed {plan.seed}{chosen}</p>
-    </header>
+fn paper_header(plan: Plan) -> Html {
+  command = command_line(plan, plan.answers.map(_ => answers_placeholder))
+  header("<h1>Practice paper</h1><p class=\"name\">Name</p>", command)
+}
 
-    """
+fn key_header(plan: Plan) -> Html {
+  command = command_line(plan, plan.answers.map(answers => to_letters(answers)))
+  header("<h1>Answer key</h1>", command)
+}
+
+// The command that made a paper. `answers` is what to show after --answers, if it had that option.
+fn command_line(plan: Plan, answers: Str?) -> Text {
+  options = "--questions {plan.count} --solid {plan.solids.name} --level {plan.levels.name}"
+  chosen = if answers is some(text) { " --answers {text}" } else { "" }
+  "whichbox {options} --seed {plan.seed}{chosen}"
+}
+
+fn header(top_line: Html, command: Str) -> Html {
+  "<header>\n{top_line}\n<p class=\"options\">{command}</p>\n</header>\n"
 }
 
 fn numbered(class: Str, number: Int, picture: Html) -> Html {
@@ -67,14 +70,14 @@ fn numbered(class: Str, number: Int, picture: Html) -> Html {
 
 fn page(parts: [Html]) -> Html { "<section>\n{parts}</section>\n" }
 
-fn document(title: Str, styles: Html, pages: [Html]) -> Text {
+fn document(title: Str, style: Html, pages: [Html]) -> Text {
   file: Html = """
     <!doctype html>
     <html lang="en">
     <head>
     <meta charset="utf-8">
     <title>{title}</title>
-    {styles}</head>
+    {style}</head>
     <body>
     {pages}</body>
     </html>
