@@ -20,7 +20,7 @@ fn with_cuts(question: Question, cuts: [Size]) -> Question {
 }
 
 fn printed_pattern(question: Question) -> List<ink_model.Face> {
-  ink_model.read_faces(sheet.draw(question), "pattern")
+  ink_model.read_pattern(sheet.draw(question))
 }
 
 test "a question is the same however its pattern is turned and its boxes are ordered and held" (

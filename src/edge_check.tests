@@ -1,5 +1,4 @@
-import ./answer { letters }
-import ./ink_model
+import ./ink_model { Sheet }
 import ./question { Question }
 import ./sheet
 import ./solid { Solid }
@@ -8,15 +7,13 @@ test "a box passes just when its ink does, and the true box always passes" {
   solid = each(Solid.all)
   for seed in 0..200 {
     question = Question(solid, seed)
-    drawing = sheet.draw(question)
-    pattern = ink_model.read_faces(drawing, "pattern")
+    Sheet { pattern, boxes } = ink_model.read_sheet(sheet.draw(question))
     for at, choice in question.choices {
-      box = ink_model.read_faces(drawing, "choice-{letters[at]}")
       is_passed = passes(question.decoration, question.net.cuts, choice.view)
-      expect is_passed == ink_model.passes_edge_check(pattern, box)
+      expect is_passed == ink_model.passes_edge_check(pattern, boxes[at])
       expect is_passed or at != question.answer
       expect unjoined_count(question.decoration, question.net.cuts, choice.view)
-        == ink_model.count_unjoined(pattern, box)
+        == ink_model.count_unjoined(pattern, boxes[at])
     }
   }
 }

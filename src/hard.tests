@@ -1,5 +1,5 @@
 import ./answer { letters }
-import ./ink_model { Face }
+import ./ink_model { Face, Sheet }
 import ./outline
 import ./sheet
 
@@ -17,24 +17,19 @@ fn is_same_ink(a: [Face], b: [Face]) -> Bool {
 
 // Whether two of a box's faces have no corner in common once the pattern is folded.
 fn has_opposite_faces(folded: ink_model.Folded, box: [Face]) -> Bool {
-  faces = box.map(shown => copy folded.space[ink_model.find_face(folded.faces, shown)])
+  faces = box.map(shown => folded.corners_of(shown))
   faces.any(a => faces.any(b => a.all(p => b.all(q => (p - q).length() > 1.0))))
 }
 
 fn count_folds(pattern: [Face], box: [Face]) -> Int {
-  box.sum(shown => {
-    pattern.count(
-      other => pattern[ink_model.find_face(pattern, shown)].shared_side(other) is not none
-    )
-  })
+  ink_model.printed_faces(pattern, box)
+    .sum(face => { pattern.count(other => face.shared_side(other) is not none) })
 }
 
 fn check_by_ink(solid: Solid, seed: Int) {
   question = Question(solid, seed, :hard)
-  drawing = sheet.draw(question)
-  pattern = ink_model.read_faces(drawing, "pattern")
+  Sheet { pattern, boxes } = ink_model.read_sheet(sheet.draw(question))
   folded = ink_model.fold(pattern)
-  boxes = letters.map(letter => ink_model.read_faces(drawing, "choice-{letter}"))
   unjoined = ink_model.count_unjoined(pattern, boxes[0])
   expect unjoined >= 1
   for at, box in boxes {
@@ -113,11 +108,9 @@ fn percent_guessed(questions: [Question]) -> Int {
 test "a hard octahedron's true box has its symbols in the opposite order to the pattern's" {
   for seed in 0..400 {
     question = Question(:octahedron, seed, :hard)
-    drawing = sheet.draw(question)
-    pattern = ink_model.read_faces(drawing, "pattern")
-    for at, letter in letters {
-      box = ink_model.read_faces(drawing, "choice-{letter}")
-      printed = colors_around(box.map(shown => copy pattern[ink_model.find_face(pattern, shown)]))
+    Sheet { pattern, boxes } = ink_model.read_sheet(sheet.draw(question))
+    for at, box in boxes {
+      printed = colors_around(ink_model.printed_faces(pattern, box))
       is_opposite = (printed + printed).join(" ").contains(colors_around(box).reversed().join(" "))
       expect is_opposite == (at == question.answer)
     }
@@ -154,26 +147,24 @@ test "the angle between two symbols changes by a half turn in just a hard tetrah
   set_time_limit(120s)
   for seed in 0..1000 {
     question = Question(:tetrahedron, seed, :hard)
-    drawing = sheet.draw(question)
-    pattern = ink_model.read_faces(drawing, "pattern")
-    for at, letter in letters {
-      cosine = angle_change(pattern, ink_model.read_faces(drawing, "choice-{letter}"))
-      expect (cosine < -0.99) == (at == question.answer)
+    Sheet { pattern, boxes } = ink_model.read_sheet(sheet.draw(question))
+    for at, box in boxes {
+      expect (angle_change(pattern, box) < -0.99) == (at == question.answer)
     }
   }
 }
 
-// Returns the boxes of a hard cube whose symbols go around in the order that README.md says to
-// keep. Three that lie in a line on the pattern have no order.
+// Whether a box of a hard cube has its symbols in the order that README.md says to keep. Three that
+// lie in a line on the pattern have no order.
+fn has_order_to_keep(pattern: [Face], box: [Face]) -> Bool {
+  printed = winding(ink_model.printed_faces(pattern, box))
+  has_fold = ink_model.count_unjoined(pattern, box) < 3
+  printed.abs() < 100.0 or (printed * winding(box) > 0.0) == has_fold
+}
+
 fn kept_by_order(question: Question) -> List<Str> {
-  drawing = sheet.draw(question)
-  pattern = ink_model.read_faces(drawing, "pattern")
-  letters.filter(letter => {
-    box = ink_model.read_faces(drawing, "choice-{letter}")
-    printed = winding(box.map(shown => copy pattern[ink_model.find_face(pattern, shown)]))
-    has_fold = ink_model.count_unjoined(pattern, box) < 3
-    printed.abs() < 100.0 or (printed * winding(box) > 0.0) == has_fold
-  })
+  Sheet { pattern, boxes } = ink_model.read_sheet(sheet.draw(question))
+  [0, 1, 2, 3].filter(at => has_order_to_keep(pattern, boxes[at])).map(at => letters[at])
 }
 
 // This is positive if three faces go counterclockwise on the page.

@@ -43,6 +43,30 @@ pub fn read_faces(svg: Str, id: Str) -> List<Face> {
   faces
 }
 
+// The pattern and the four boxes, as a question sheet or a key draws them.
+pub data Sheet { pattern: List<Face>, boxes: List<List<Face>> }
+
+const box_letters = ["A", "B", "C", "D"]
+
+pub fn read_sheet(svg: Str) -> Sheet {
+  boxes = box_letters.map(letter => read_faces(svg, "choice-{letter}"))
+  Sheet { pattern: read_pattern(svg), boxes }
+}
+
+pub fn read_pattern(svg: Str) -> List<Face> { read_faces(svg, "pattern") }
+
+// Returns the letter of each box that can be folded from the pattern.
+pub fn foldable_letters(svg: Str) -> List<Text> {
+  Sheet { pattern, boxes } = read_sheet(svg)
+  folded = fold(pattern)
+  var found = List<Text>()
+  for at, box in boxes {
+    if folded.can_show(box) { found.push(box_letters[at]) }
+  }
+
+  found
+}
+
 // A line of text, and the point that it's anchored at.
 pub data Label { words: Text, at: Point }
 
@@ -84,7 +108,7 @@ pub fn bounds(faces: [Face]) -> (Point, Point) {
 
 // Every side of the pattern has a line along it, which is dashed just where two faces are joined.
 pub fn check_dashes(svg: Str) {
-  faces = read_faces(svg, "pattern")
+  faces = read_pattern(svg)
   lines = svg.lines().filter(line => line.starts_with("<polyline"))
   for face in faces {
     folds = faces.filter_map(other => face.shared_side(other)).map(sides => sides.0)
@@ -191,6 +215,9 @@ pub fn Folded.meeting(self, face: Int, side: Int) -> (Int, Int) {
   panic("the solid doesn't close")
 }
 
+// Returns the corners in space of the face that has the same symbol.
+pub fn Folded.corners_of(self, shown: Face) -> List<Vec3<F64>> { @space[find_face(@faces, shown)] }
+
 // Tries the view's first face on each face of the solid, each way around.
 pub fn Folded.can_show(self, view: [Face]) -> Bool {
   for face in 0..@faces.size {
@@ -225,6 +252,11 @@ pub fn touching_pairs(view: [Face]) -> List<(Int, Int)> {
 // Returns the position of the pattern's face that has the same symbol.
 pub fn find_face(pattern: [Face], shown: Face) -> Int {
   pattern.find_where(face => face.color == shown.color) else panic("it's on the pattern")
+}
+
+// Returns the pattern's own face for each of a view's.
+pub fn printed_faces(pattern: [Face], view: [Face]) -> List<Face> {
+  view.map(shown => copy pattern[find_face(pattern, shown)])
 }
 
 // Counts the pairs of faces that touch in a view, but not on the flat pattern.

@@ -19,7 +19,7 @@ test "two edges have the same number exactly when they meet" (
   level: Level,
 ) {
   key = draw(Question(solid, seed, level))
-  faces = ink_model.read_faces(key, "pattern")
+  faces = ink_model.read_pattern(key)
   labels = read_labels(key, "pattern-labels")
   folded = ink_model.fold(faces)
   for at, face in faces {
@@ -36,9 +36,9 @@ test "two edges have the same number exactly when they meet" (
 
 // Returns the words for the edge where two faces meet on the folded pattern, if they do.
 fn meeting_edge(key: Str, a: Face, b: Face) -> Text? {
-  faces = ink_model.read_faces(key, "pattern")
+  faces = ink_model.read_pattern(key)
   folded = ink_model.fold(faces)
-  at = faces.find_where(face => face.color == a.color) else panic("it's on the pattern")
+  at = ink_model.find_face(faces, a)
   for side in 0..a.corners.size {
     if faces[folded.meeting(at, side).0].color == b.color {
       number = number_beside(read_labels(key, "pattern-labels"), faces[at], side)
@@ -88,13 +88,8 @@ test "the key names the box that folds up, and numbers its edges" (
   expect ink_model.read_labels(key)[0].words == "Key: the answer is {answer}"
   expect key.count("This one folds up") == 1
   check_panel(key, answer, "This one folds up")
-  for drawing in [sheet.draw(question), key] {
-    folded = ink_model.fold(ink_model.read_faces(drawing, "pattern"))
-    for letter in letters {
-      expect folded.can_show(ink_model.read_faces(drawing, "choice-{letter}")) == (letter == answer)
-    }
-  }
-
+  expect ink_model.foldable_letters(sheet.draw(question)) == [answer]
+  expect ink_model.foldable_letters(key) == [answer]
   check_box_labels(key, "choice-{answer}", "labels-{answer}")
 }
 
@@ -118,10 +113,9 @@ test "the key has the same pattern and boxes as the question sheet" (
 ) {
   question = Question(solid, seed, level)
   key = draw(question)
-  printed = sheet.draw(question)
-  for id in ["pattern", "choice-A", "choice-B", "choice-C", "choice-D"] {
-    expect is_same_drawing(ink_model.read_faces(key, id), ink_model.read_faces(printed, id))
-  }
+  (in_key, on_sheet) = (ink_model.read_sheet(key), ink_model.read_sheet(sheet.draw(question)))
+  expect is_same_drawing(in_key.pattern, on_sheet.pattern)
+  for at, box in in_key.boxes { expect is_same_drawing(box, on_sheet.boxes[at]) }
 
   ink_model.check_dashes(key)
 }
@@ -138,12 +132,8 @@ fn flipped(face: Face) -> Face {
 
 // Whether these faces go clockwise around a corner once the pattern is folded.
 fn really_go_clockwise(key: Str, view: [Face]) -> Bool {
-  folded = ink_model.fold(ink_model.read_faces(key, "pattern"))
-  corners = view.map(shown => {
-    at = folded.faces.find_where(face => face.color == shown.color) else panic("it's there")
-    copy folded.space[at]
-  })
-
+  folded = ink_model.fold(ink_model.read_pattern(key))
+  corners = view.map(shown => folded.corners_of(shown))
   normals = corners.map(face => (face[1] - face[0]).cross(face[2] - face[1]))
   corners[0].any(point => corners.all(face => face.any(other => (other - point).length() < 1.0)))
     and normals[0].cross(normals[1]).dot(normals[2]) < 0.0
@@ -231,7 +221,7 @@ fn true_sentences(key: Str, shown: [Face], mended: [Face]) -> List<Text> {
 // Returns each true way to name a numbered edge where a box has two faces that can't meet like
 // that.
 fn true_edge_clues(key: Str, shown: [Face], mended: [Face]) -> List<Text> {
-  folded = ink_model.fold(ink_model.read_faces(key, "pattern"))
+  folded = ink_model.fold(ink_model.read_pattern(key))
   var clues = List<Text>()
   for (a, b) in ink_model.touching_pairs(shown).flat_map(((a, b)) => [(a, b), (b, a)]) {
     edge = meeting_edge(key, mended[a], mended[b]) else panic("a true view's faces meet")
@@ -250,7 +240,7 @@ fn true_edge_clues(key: Str, shown: [Face], mended: [Face]) -> List<Text> {
 
 fn check_explanations(solid: Solid, seed: Int, level: Level) {
   key = draw(Question(solid, seed, level))
-  folded = ink_model.fold(ink_model.read_faces(key, "pattern"))
+  folded = ink_model.fold(ink_model.read_pattern(key))
   for letter in letters {
     shown = ink_model.read_faces(key, "choice-{letter}")
     if folded.can_show(shown) { continue }

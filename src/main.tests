@@ -239,8 +239,7 @@ test "a single question has its letter, and its sheet's seed gives its key" with
   options = each("--solid cube", "--solid octahedron --level hard")
   with_tool(() => {
     printed = run_command("{options} {seed} --answers {letter} --key k.svg").stdout
-    folded = ink_model.fold(ink_model.read_faces(printed, "pattern"))
-    expect folded.can_show(ink_model.read_faces(printed, "choice-{letter.upper_ascii()}"))
+    expect ink_model.foldable_letters(printed) == [letter.upper_ascii()]
     expect read_file("k.svg")?.contains(">Key: the answer is {letter.upper_ascii()}<") == true
 
     printed_seed = ink_model.between(printed, ", seed ", "<").cut(',').0

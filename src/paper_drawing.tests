@@ -61,8 +61,7 @@ fn check_agreement(paper: Paper) {
     expect explained.contains(source)
     expect question.contains(">{solid}, seed {question_seed}, {level}<")
     expect explained.contains(">Key: the answer is {letter}<")
-    folded = ink_model.fold(ink_model.read_faces(question, "pattern"))
-    expect folded.can_show(ink_model.read_faces(question, "choice-{letter}"))
+    expect ink_model.foldable_letters(question) == [letter]
   }
 }
 

@@ -10,10 +10,7 @@ test "a replacement folds up into the wanted box, and its printed seed makes it 
 ) {
   set_time_limit(120s)
   drawing = sheet.draw(Question(solid, seed, level).replacement(answer, []))
-  folded = ink_model.fold(ink_model.read_faces(drawing, "pattern"))
-  possible =
-    letters.filter(letter => folded.can_show(ink_model.read_faces(drawing, "choice-{letter}")))
-  expect possible == [letters[answer]]
+  expect ink_model.foldable_letters(drawing) == [letters[answer]]
 
   source = ink_model.between(drawing, ">{solid.name}, seed ", "<")
   printed_seed = source.cut(',').0.to_int() else panic("it names its seed")

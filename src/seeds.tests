@@ -47,11 +47,9 @@ fn fingerprint(solid: Solid, seeds: [Int], level: Level = :standard) -> u32 {
   var sum: u32 = 0
   for seed in seeds {
     question = Question(solid, seed, level)
-    drawing = sheet.draw(question)
-    for id in ["pattern", "choice-A", "choice-B", "choice-C", "choice-D"] {
-      for face in ink_model.read_faces(drawing, id) {
-        for point in face.corners + face.ink { sum = crc32(sum, "{point.x},{point.y} ") }
-      }
+    drawn = ink_model.read_sheet(sheet.draw(question))
+    for face in drawn.pattern + drawn.boxes.join([]) {
+      for point in face.corners + face.ink { sum = crc32(sum, "{point.x},{point.y} ") }
     }
 
     for label in ink_model.read_labels(ink_model.group(key.draw(question), "pattern-labels")) {

@@ -4,11 +4,7 @@ import ./solid { Solid }
 
 fn check_by_folding(solid: Solid, seed: Int, level: Level) {
   question = Question(solid, seed, level)
-  sheet = draw(question)
-  folded = ink_model.fold(ink_model.read_faces(sheet, "pattern"))
-  possible =
-    letters.filter(letter => folded.can_show(ink_model.read_faces(sheet, "choice-{letter}")))
-  expect possible == [letters[question.answer]]
+  expect ink_model.foldable_letters(draw(question)) == [letters[question.answer]]
 }
 
 test "folding the printed pattern gives the answer and no other box" (
@@ -35,9 +31,8 @@ fn is_beyond_a_side(a: ink_model.Face, b: ink_model.Face) -> Bool {
 }
 
 test "no printed faces overlap, or leave the margins" (solid: Solid, seed: Int, level: Level) {
-  sheet = draw(Question(solid, seed, level))
-  faces = ink_model.read_faces(sheet, "pattern")
-    + letters.flat_map(letter => ink_model.read_faces(sheet, "choice-{letter}"))
+  drawn = ink_model.read_sheet(draw(Question(solid, seed, level)))
+  faces = drawn.pattern + drawn.boxes.join([])
   for at, a in faces {
     expect faces[..at].all(b => is_beyond_a_side(a, b) or is_beyond_a_side(b, a))
     expect a.corners.all(point => 30.0 < point.x < 810.0 and 100.0 < -point.y < 770.0)
@@ -67,8 +62,9 @@ test "the pattern's folds are dashed, and its outline is solid" (
 
 test "each box has its own letter below it" (solid: Solid, seed: Int, level: Level) {
   sheet = draw(Question(solid, seed, level))
-  for letter in ["A", "B", "C", "D"] {
-    expect ink_model.caption_below(sheet, ink_model.read_faces(sheet, "choice-{letter}")) == letter
+  boxes = ink_model.read_sheet(sheet).boxes
+  for at, letter in ["A", "B", "C", "D"] {
+    expect ink_model.caption_below(sheet, boxes[at]) == letter
   }
 }
 
@@ -96,8 +92,7 @@ test "the rest of a sheet never changes, so it can't hint at the answer" (
 test "faces of hard boxes that look the same list their points in the same order" {
   solid = each(Solid.all)
   for seed in 0..30 {
-    sheet = draw(Question(solid, seed, :hard))
-    boxes = letters.map(letter => ink_model.read_faces(sheet, "choice-{letter}"))
+    boxes = ink_model.read_sheet(draw(Question(solid, seed, :hard))).boxes
     for place in 0..solid.shown_count {
       faces = boxes.map(box => copy box[place])
       for a in faces {
