@@ -51,7 +51,7 @@ test "any seed gives four different boxes that pass the edge check, of which one
   check_by_ink(solid, seed)
 }
 
-test "that holds for the first hundred seeds of each solid" {
+test "each solid's first hundred seeds give questions that meet the hard rules" {
   set_time_limit(120s)
   solid = each(Solid.all)
   for seed in 0..100 { check_by_ink(solid, seed) }

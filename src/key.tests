@@ -303,7 +303,7 @@ test "all that the key says of a false box is true of its ink" (
   check_explanations(solid, seed, level)
 }
 
-test "that holds for the first hundred seeds of each solid" {
+test "the keys of each solid's first hundred seeds say only what's true of the false boxes" {
   set_time_limit(120s)
   solid = each(Solid.all)
   level = each(Level.all)

@@ -375,7 +375,7 @@ test "with --answers, the later of two same questions is replaced" with scenario
   })
 }
 
-test "the later one stays if the earlier is replaced for its letter" with scenarios {
+test "a repeat stays if the question that it repeats is replaced for its letter" with scenarios {
   card = "BAAAADCCAADBBADAAAADDACDADCBBBACADCDDDDCBCDDDAADDDDDCB"
   with_tool(() => {
     expect run_command("{repeating_paper} --answers {card} --list")
@@ -393,7 +393,7 @@ test "questions that only share their boxes stay, with no warning" with scenario
   })
 }
 
-test "without --answers both stay, and the coach is told" with scenarios {
+test "without --answers a repeated question stays, and the coach is told" with scenarios {
   stderr = "whichbox: questions 47 and 54 are the same, so try another --seed\n"
   with_tool(() => {
     expect run_command("{repeating_paper} --list")

@@ -30,7 +30,7 @@ test "a paper, its key and its list agree on every question" (
   check_agreement(Paper(Plan { count, solids, levels, seed }))
 }
 
-test "they agree when the answers are chosen too" {
+test "a paper with chosen answers agrees with its key and its list" {
   set_time_limit(120s)
   answers: List<Answer> = [0, 1, 2, 3, 3, 0]
   seed = each(0, 3, 999_999_999)
@@ -101,20 +101,25 @@ fn without_drawings_or_seeds(
 }
 
 // src/sheet.tests shows the same of the drawings themselves.
-test "the rest of a paper's source never changes, so it holds no answer" (seed: PaperSeed) {
+test "a paper's source changes only in its drawings and seeds, so it holds no answer" (
+  seed: PaperSeed,
+) {
   set_time_limit(120s)
   expect without_drawings_or_seeds(seed) == without_drawings_or_seeds(0)
 }
 
 type FiveAnswers = [Answer; 5]
 
-test "nor does it change with the chosen answers" (seed: PaperSeed, answers: FiveAnswers) {
+test "a standard paper's source doesn't give its chosen answers away" (
+  seed: PaperSeed,
+  answers: FiveAnswers,
+) {
   expect without_drawings_or_seeds(seed, copy answers[..], :standard)
     == without_drawings_or_seeds(0, [0, 0, 0, 0, 0], :standard)
 }
 
 // Hard cubes are slow to replace, so these get just a few cards.
-test "that holds with hard questions too" {
+test "the source of a paper with hard questions doesn't give its chosen answers away" {
   set_time_limit(120s)
   answer = each(0..4)
   expect without_drawings_or_seeds(7, [3, 1, 2, answer, 3 - answer])

@@ -15,7 +15,7 @@ test "folding the printed pattern gives the answer and no other box" (
   check_by_folding(solid, seed, level)
 }
 
-test "that holds for the first hundred seeds of each solid" {
+test "in each solid's first hundred standard questions, only the answer folds up" {
   solid = each(Solid.all)
   for seed in 0..100 { check_by_folding(solid, seed, :standard) }
 }
