@@ -46,7 +46,7 @@ pub fn read_faces(svg: Str, id: Str) -> List<Face> {
 // The pattern and the four boxes, as a question sheet or a key draws them.
 pub data Sheet { pattern: List<Face>, boxes: List<List<Face>> }
 
-const box_letters = ["A", "B", "C", "D"]
+pub const box_letters = ["A", "B", "C", "D"]
 
 pub fn read_sheet(svg: Str) -> Sheet {
   boxes = box_letters.map(letter => read_faces(svg, "choice-{letter}"))

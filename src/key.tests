@@ -1,16 +1,11 @@
-import ./ink_model { Face, Label }
+import ./ink_model { Face, Folded }
+import ./key_model { FalseBox, Mistake, PrintedKey, read_key }
 import ./portraits
 import ./question { Level }
 import ./solid { Solid }
 
-fn read_labels(key: Str, id: Str) -> List<Label> { ink_model.read_labels(ink_model.group(key, id)) }
-
-// Returns the number that's printed beside the middle of a side of the pattern.
-fn number_beside(labels: [Label], face: Face, side: Int) -> Text? {
-  middle = face.corner(side).mix(face.corner(side + 1), 0.5)
-  near = labels.filter(label => (label.at - middle).length() < 25.0)
-  expect near.size <= 1
-  near.first().map(label => copy label.words)
+fn printed_key(solid: Solid, seed: Int, level: Level) -> PrintedKey {
+  read_key(draw(Question(solid, seed, level)))
 }
 
 test "two edges have the same number exactly when they meet" (
@@ -18,40 +13,23 @@ test "two edges have the same number exactly when they meet" (
   seed: Int,
   level: Level,
 ) {
-  key = draw(Question(solid, seed, level))
-  faces = ink_model.read_pattern(key)
-  labels = read_labels(key, "pattern-labels")
-  folded = ink_model.fold(faces)
+  key = printed_key(solid, seed, level)
+  faces = key.folded.faces
   for at, face in faces {
     for side in 0..face.corners.size {
-      (other, other_side) = folded.meeting(at, side)
-      number = number_beside(labels, face, side)
+      (other, other_side) = key.folded.meeting(at, side)
+      number = key.number_beside(face, side)
       expect (number is none) == (face.shared_side(faces[other]) is not none)
-      expect number == number_beside(labels, faces[other], other_side)
+      expect number == key.number_beside(faces[other], other_side)
     }
   }
 
-  expect labels.all(label => labels.count(other => other.words == label.words) == 2)
+  expect key.numbers.all(label => key.numbers.count(other => other.words == label.words) == 2)
 }
 
-// Returns the words for the edge where two faces meet on the folded pattern, if they do.
-fn meeting_edge(key: Str, a: Face, b: Face) -> Text? {
-  faces = ink_model.read_pattern(key)
-  folded = ink_model.fold(faces)
-  at = ink_model.find_face(faces, a)
-  for side in 0..a.corners.size {
-    if faces[folded.meeting(at, side).0].color == b.color {
-      number = number_beside(read_labels(key, "pattern-labels"), faces[at], side)
-      return if number is some(n) { "edge {n}" } else { "the fold" }
-    }
-  }
-
-  none
-}
-
-fn check_box_labels(key: Str, box_id: Str, labels_id: Str) {
-  view = ink_model.read_faces(key, box_id)
-  labels = read_labels(key, labels_id)
+// Checks that a true view's cut edges have the pattern's numbers, and that its folds have none.
+fn check_box_labels(key: PrintedKey, letter: Str, view: [Face]) {
+  labels = key.labels_in("labels-{letter}")
   var numbered_count = 0
   for at, a in view {
     for b in view[..at] {
@@ -59,7 +37,7 @@ fn check_box_labels(key: Str, box_id: Str, labels_id: Str) {
       spots = [0.2, 0.8].map(along => b.corner(side).mix(b.corner(side + 1), along))
       found = labels.first_where(label => spots.any(spot => (label.at - spot).length() < 6.0))
       words = if found is some(label) { "edge {label.words}" } else { "the fold" }
-      expect meeting_edge(key, a, b) == words
+      expect key.meeting_edge(a, b) == words
       if found is not none { numbered_count += 1 }
     }
   }
@@ -68,13 +46,13 @@ fn check_box_labels(key: Str, box_id: Str, labels_id: Str) {
 }
 
 // Checks that a box has this heading just above it, and its explanation just below.
-fn check_panel(key: Str, letter: Str, heading: Str) {
-  (low, high) = ink_model.bounds(ink_model.read_faces(key, "choice-{letter}"))
-  column = ink_model.read_labels(key).filter(label => (label.at.x - low.x).abs() < 40.0)
+fn check_panel(key: PrintedKey, letter: Str, box: [Face], heading: Str) {
+  (low, high) = ink_model.bounds(box)
+  column = ink_model.read_labels(key.svg).filter(label => (label.at.x - low.x).abs() < 40.0)
   above = column.filter(label => high.y < label.at.y < high.y + 40.0)
   expect above.map(label => copy label.words) == ["{letter}: {heading}"]
   below = column.filter(label => low.y - 100.0 < label.at.y < low.y)
-  expect below == read_labels(key, "explanation-{letter}")
+  expect below == key.labels_in("explanation-{letter}")
 }
 
 test "the key names the box that folds up, and numbers its edges" (
@@ -83,14 +61,16 @@ test "the key names the box that folds up, and numbers its edges" (
   level: Level,
 ) {
   question = Question(solid, seed, level)
-  key = draw(question)
-  answer = ink_model.between(key, "the answer is ", "<")
-  expect ink_model.read_labels(key)[0].words == "Key: the answer is {answer}"
-  expect key.count("This one folds up") == 1
-  check_panel(key, answer, "This one folds up")
+  key = read_key(draw(question))
+  answer = ink_model.between(key.svg, "the answer is ", "<")
+  expect ink_model.read_labels(key.svg)[0].words == "Key: the answer is {answer}"
+  expect key.svg.count("This one folds up") == 1
   expect ink_model.foldable_letters(sheet.draw(question)) == [answer]
-  expect ink_model.foldable_letters(key) == [answer]
-  check_box_labels(key, "choice-{answer}", "labels-{answer}")
+  expect ink_model.foldable_letters(key.svg) == [answer]
+
+  box = ink_model.read_faces(key.svg, "choice-{answer}")
+  check_panel(key, answer, box, "This one folds up")
+  check_box_labels(key, answer, box)
 }
 
 // Whether two drawings are the same, except for their size and where they are on the page.
@@ -131,35 +111,16 @@ fn flipped(face: Face) -> Face {
 }
 
 // Whether these faces go clockwise around a corner once the pattern is folded.
-fn really_go_clockwise(key: Str, view: [Face]) -> Bool {
-  folded = ink_model.fold(ink_model.read_pattern(key))
+fn really_go_clockwise(folded: Folded, view: [Face]) -> Bool {
   corners = view.map(shown => folded.corners_of(shown))
   normals = corners.map(face => (face[1] - face[0]).cross(face[2] - face[1]))
   corners[0].any(point => corners.all(face => face.any(other => (other - point).length() < 1.0)))
     and normals[0].cross(normals[1]).dot(normals[2]) < 0.0
 }
 
-// `change` is in the first sentence of the explanation, and one of the `clues` is in the second.
-table Mistake | heading: Str    | change: Str      | clues: List<Str> {
-  swapped     | "Swapped faces" | "changed places" | ["meet, at", "opposite", "share", "go clockwise"]
-  turned      | "Turned face"   | "is rotated"     | ["See how it sits"]
-  mirrored    | "Mirrored face" | "mirror image"   | ["never flips"]
-}
-
-// Judges by the ink what's wrong with a face, if anything. A turned arrow is also a mirror image of
-// the right one, but it counts as turned.
-fn mistake_in(face: Face, right: Face) -> Mistake? {
-  if face.color != right.color { return :swapped }
-  if face.matches(right, 0) { return none }
-  for step in 1..face.corners.size {
-    if face.matches(right, step) { return :turned }
-  }
-
-  :mirrored
-}
-
 // Returns every sentence that would be true of a box, judging only by the ink on the key.
-fn true_sentences(key: Str, shown: [Face], mended: [Face]) -> List<Text> {
+fn true_sentences(key: PrintedKey, box: FalseBox) -> List<Text> {
+  FalseBox { shown, mended, .. } = box
   sides = shown[0].corners.size
   turns: List<Str> = if sides == 3 {
     ["a third of a turn counterclockwise", "a third of a turn clockwise"]
@@ -177,7 +138,7 @@ fn true_sentences(key: Str, shown: [Face], mended: [Face]) -> List<Text> {
       sentences.push("{subject} has changed places with the {symbol_name(right)}{ending}")
     } else if not face.matches(right, 0) {
       for step in 0..sides {
-        if mistake_in(face, right) == :mirrored and flipped(face).matches(right, step) {
+        if box.mistake_at(at) == :mirrored and flipped(face).matches(right, step) {
           sentences.push("{subject} is a mirror image of the one on the pattern")
         }
 
@@ -189,7 +150,7 @@ fn true_sentences(key: Str, shown: [Face], mended: [Face]) -> List<Text> {
 
     for other in shown.filter(other => face.shared_side(other) is not none) {
       pair = "{subject} and the {symbol_name(other)}"
-      if meeting_edge(key, face, other) is some(edge) {
+      if key.meeting_edge(face, other) is some(edge) {
         if shown.size == 2 {
           sentences.push("{pair} do meet, at {edge}, but not this way around")
         }
@@ -208,7 +169,7 @@ fn true_sentences(key: Str, shown: [Face], mended: [Face]) -> List<Text> {
   // An order has to be the true view's, starting anywhere.
   for start in 0..mended.size {
     order = (mended[start..] + mended[..start]).reversed()
-    if order.size > 2 and really_go_clockwise(key, order) {
+    if order.size > 2 and really_go_clockwise(key.folded, order) {
       names = order.map(face => symbol_name(face))
       list = "{names[..names.size - 1].join(", ")} and {names[names.size - 1]}"
       sentences.push("The {list} should go clockwise around their corner, in that order")
@@ -220,12 +181,12 @@ fn true_sentences(key: Str, shown: [Face], mended: [Face]) -> List<Text> {
 
 // Returns each true way to name a numbered edge where a box has two faces that can't meet like
 // that.
-fn true_edge_clues(key: Str, shown: [Face], mended: [Face]) -> List<Text> {
-  folded = ink_model.fold(ink_model.read_pattern(key))
+fn true_edge_clues(key: PrintedKey, box: FalseBox) -> List<Text> {
+  FalseBox { shown, mended, .. } = box
   var clues = List<Text>()
   for (a, b) in ink_model.touching_pairs(shown).flat_map(((a, b)) => [(a, b), (b, a)]) {
-    edge = meeting_edge(key, mended[a], mended[b]) else panic("a true view's faces meet")
-    if edge == "the fold" or folded.can_show([shown[a], shown[b]]) { continue }
+    edge = key.meeting_edge(mended[a], mended[b]) else panic("a true view's faces meet")
+    if edge == "the fold" or key.folded.can_show([shown[a], shown[b]]) { continue }
     start = "It goes wrong at {edge}, where the {symbol_name(mended[a])}"
     right = symbol_name(mended[b])
     if [a, b].all(at => [a, b].any(other => shown[at].color == mended[other].color)) {
@@ -238,76 +199,156 @@ fn true_edge_clues(key: Str, shown: [Face], mended: [Face]) -> List<Text> {
   clues
 }
 
-fn check_explanations(solid: Solid, seed: Int, level: Level) {
-  key = draw(Question(solid, seed, level))
-  folded = ink_model.fold(ink_model.read_pattern(key))
-  for letter in letters {
-    shown = ink_model.read_faces(key, "choice-{letter}")
-    if folded.can_show(shown) { continue }
-    mended = ink_model.read_faces(key, "mended-{letter}")
-    expect folded.can_show(mended)
-    check_box_labels(key, "mended-{letter}", "labels-{letter}")
-    expect ink_model.caption_below(key, shown) == "as shown"
-    expect ink_model.caption_below(key, mended) == "as it really folds"
+fn check_true_view(key: PrintedKey, box: FalseBox) {
+  expect key.folded.can_show(box.mended)
+  check_box_labels(key, box.letter, box.mended)
+}
 
-    // The box has one flaw, which its heading names.
-    mistakes =
-      List.filled_by(shown.size, at => at).filter_map(at => mistake_in(shown[at], mended[at]))
-    expect mistakes.size == 1 or mistakes == [Mistake.swapped, :swapped]
-    check_panel(key, letter, mistakes[0].heading)
+fn check_captions(key: PrintedKey, box: FalseBox) {
+  expect ink_model.caption_below(key.svg, box.shown) == "as shown"
+  expect ink_model.caption_below(key.svg, box.mended) == "as it really folds"
+}
 
-    // Just the faces that differ are outlined.
-    outlines = ink_model.group(key, "flaw-{letter}")
-      .trim()
-      .lines()
-      .map(line => ink_model.read_points(ink_model.attribute(line, "points")))
-    for at, face in shown {
-      is_outlined = outlines.any(points => face.corners.all(corner => points.has(corner)))
-      expect is_outlined == not face.matches(mended[at], 0)
-    }
-
-    // A fifth row would run into the next panel.
-    expect read_labels(key, "explanation-{letter}").size <= 4
-    text = ink_model.read_paragraph(key, "explanation-{letter}")
-    sentences = text.trim_suffix(".").split_text(". ").map(sentence => copy sentence)
-    allowed = true_sentences(key, shown, mended)
-    expect sentences.size == 2
-    expect sentences[0].contains(mistakes[0].change)
-    expect allowed.has(sentences[0])
-
-    // However a clue is worded, it never asks for a face that the true view doesn't have.
-    if sentences[1].cut_text(" should ") is (subject, some(_)) {
-      for face in folded.faces.filter(face => subject.contains(symbol_name(face))) {
-        expect mended.any(right => right.color == face.color)
-      }
-    }
-
-    match level {
-      :standard => {
-        expect mistakes[0].clues.any(clue => sentences[1].contains(clue))
-        expect allowed.has(sentences[1])
-      }
-      :hard => {
-        expect mistakes[0] != :mirrored
-        expect true_edge_clues(key, shown, mended).has(sentences[1])
-      }
-    }
+// Just the faces that differ are outlined.
+fn check_outlines(key: PrintedKey, box: FalseBox) {
+  outlines = ink_model.group(key.svg, "flaw-{box.letter}")
+    .trim()
+    .lines()
+    .map(line => ink_model.read_points(ink_model.attribute(line, "points")))
+  for at, face in box.shown {
+    is_outlined = outlines.any(points => face.corners.all(corner => points.has(corner)))
+    expect is_outlined == not face.matches(box.mended[at], 0)
   }
 }
 
-test "all that the key says of a false box is true of its ink" (
+fn check_layout(key: PrintedKey, box: FalseBox) {
+  check_panel(key, box.letter, box.shown, box.mistake().heading)
+
+  // A fifth row would run into the next panel.
+  expect key.labels_in("explanation-{box.letter}").size <= 4
+}
+
+test "each false box is beside a true view, whose edges are numbered" (
   solid: Solid,
   seed: Int,
   level: Level,
 ) {
-  check_explanations(solid, seed, level)
+  key = printed_key(solid, seed, level)
+  for box in key.false_boxes() { check_true_view(key, box) }
 }
 
-test "the keys of each solid's first hundred seeds say only what's true of the false boxes" {
+test "captions tell a false box from its true view" (solid: Solid, seed: Int, level: Level) {
+  key = printed_key(solid, seed, level)
+  for box in key.false_boxes() { check_captions(key, box) }
+}
+
+test "just the wrong faces of a false box are outlined" (solid: Solid, seed: Int, level: Level) {
+  key = printed_key(solid, seed, level)
+  for box in key.false_boxes() { check_outlines(key, box) }
+}
+
+test "a false box's heading names its mistake, and its explanation fits below it" (
+  solid: Solid,
+  seed: Int,
+  level: Level,
+) {
+  key = printed_key(solid, seed, level)
+  for box in key.false_boxes() { check_layout(key, box) }
+}
+
+test "the keys of each solid's first hundred seeds draw their false boxes rightly" {
   set_time_limit(120s)
   solid = each(Solid.all)
   level = each(Level.all)
-  for seed in 0..100 { check_explanations(solid, seed, level) }
+  for seed in 0..100 {
+    key = printed_key(solid, seed, level)
+    for box in key.false_boxes() {
+      check_true_view(key, box)
+      check_captions(key, box)
+      check_outlines(key, box)
+      check_layout(key, box)
+    }
+  }
+}
+
+// Returns the sentence that says what has changed, and the clue that says how to see it.
+fn read_explanation(key: PrintedKey, box: FalseBox) -> (Text, Text) {
+  text = ink_model.read_paragraph(key.svg, "explanation-{box.letter}")
+  sentences = text.trim_suffix(".").split_text(". ").map(sentence => copy sentence)
+  expect sentences.size == 2
+  (sentences[0], sentences[1])
+}
+
+table change_words(mistake: Mistake) -> Str {
+  :swapped  => "changed places"
+  :turned   => "is rotated"
+  :mirrored => "mirror image"
+}
+
+// A standard question's clue has one of these.
+table clue_words(mistake: Mistake) -> List<Str> {
+  :swapped  => ["meet, at", "opposite", "share", "go clockwise"]
+  :turned   => ["See how it sits"]
+  :mirrored => ["never flips"]
+}
+
+fn check_wording(key: PrintedKey, box: FalseBox, level: Level) {
+  (change, clue) = read_explanation(key, box)
+  mistake = box.mistake()
+  allowed = true_sentences(key, box)
+  expect change.contains(change_words(mistake))
+  expect allowed.has(change)
+
+  match level {
+    :standard => {
+      expect clue_words(mistake).any(words => clue.contains(words))
+      expect allowed.has(clue)
+    }
+    :hard => {
+      expect mistake != :mirrored
+      expect true_edge_clues(key, box).has(clue)
+    }
+  }
+}
+
+// This doesn't go by the list of true sentences, so it would catch a mistake in that list too.
+fn check_faces_asked_for(key: PrintedKey, box: FalseBox) {
+  (_, clue) = read_explanation(key, box)
+  (subject, some(_)) = clue.cut_text(" should ") else return
+  for face in key.folded.faces.filter(face => subject.contains(symbol_name(face))) {
+    expect box.mended.any(right => right.color == face.color)
+  }
+}
+
+test "each sentence of an explanation is true of its box's ink" (
+  solid: Solid,
+  seed: Int,
+  level: Level,
+) {
+  key = printed_key(solid, seed, level)
+  for box in key.false_boxes() { check_wording(key, box, level) }
+}
+
+test "a clue never asks for a face that the true view doesn't have" (
+  solid: Solid,
+  seed: Int,
+  level: Level,
+) {
+  key = printed_key(solid, seed, level)
+  for box in key.false_boxes() { check_faces_asked_for(key, box) }
+}
+
+test "the keys of each solid's first hundred seeds explain their false boxes truly" {
+  set_time_limit(120s)
+  solid = each(Solid.all)
+  level = each(Level.all)
+  for seed in 0..100 {
+    key = printed_key(solid, seed, level)
+    for box in key.false_boxes() {
+      check_wording(key, box, level)
+      check_faces_asked_for(key, box)
+    }
+  }
 }
 
 test "a clue's order leaves out a face that should be out of sight" {
