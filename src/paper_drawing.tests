@@ -17,7 +17,7 @@ fn read_questions(page: Str) -> List<(Text, Text)> {
 // Returns the pattern, the boxes and their letters, which are all of a sheet but its heading.
 fn drawings(svg: Str) -> Text { between(svg, "<g id=\"pattern\">", "</svg>") }
 
-// The hard cubes are slow to make, so the long papers are left to test/print.sh.
+// The hard cubes are slow to make, so the long papers are left to test/largest.sh.
 type FewQuestions = Int where 1 <= it <= 7
 
 test "a paper, its key and its list agree on every question" (

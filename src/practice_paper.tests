@@ -31,7 +31,7 @@ test "the list has a line for each question" {
   expect paper.list() == "1 cube standard 1 D\n2 tetrahedron hard 2 {hard}\n"
 }
 
-// The hard cubes are slow to make, so the long papers are left to test/print.sh.
+// The hard cubes are slow to make, so the long papers are left to test/largest.sh.
 type FewAnswers = List<Answer> where 1 <= it.size <= 4
 
 test "each question has its wanted answer, and stays if it had that already" (

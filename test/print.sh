@@ -1,31 +1,6 @@
 #!/bin/sh
-# Makes the largest papers with the built program, and has a browser measure and print them.
+# Has a browser measure and print papers and keys, up to the largest.
 set -eu
-
-options="--questions 100 --solid mixed --level hard --seed 12"
-"$PROGRAM" $options --out paper.html --key key.html > printed
-test ! -s printed
-
-# The list has the answers that the key has, both on its first page and on each question's.
-"$PROGRAM" $options --list | cut -d ' ' -f 1,5 > listed
-test "$(wc -l < listed)" -eq 100
-sed -n 's|^<li>\([0-9]*\)\. \(.\)</li>$|\1 \2|p' key.html | cmp - listed
-sed -n 's/^<title>Key: the answer is \(.\).*/\1/p' key.html | awk '{ print NR, $0 }' | cmp - listed
-
-# Hard cubes are the slowest to make.
-"$PROGRAM" --questions 100 --level hard --seed 999999999 --list > cubes
-grep -q '^100 cube hard 999999999100 ' cubes
-
-# The widest letters make the key's longest line of options.
-card=$(printf 'DCDD%.0s' $(seq 25))
-options="--questions 100 --solid tetrahedron --level standard --seed 999999999 --answers $card"
-"$PROGRAM" $options --out chosen.html --key chosen-key.html
-test "$(sed -n 's/^<title>Key: the answer is \(.\).*/\1/p' chosen-key.html | tr -d '\n')" = "$card"
-
-# Each replacement takes about four tries, so this is slower still.
-"$PROGRAM" --questions 100 --level hard --seed 999999999 --answers "$card" --list > cubes
-test "$(cut -d ' ' -f 5 cubes | tr -d '\n')" = "$card"
-test "$(cut -d ' ' -f 4 cubes | sort -u | wc -l)" -eq 100
 
 if ! command -v chromium > /dev/null; then
   echo "printing needs chromium" > "$SKIP_FILE"
@@ -61,6 +36,13 @@ check_layout() {
 }
 
 "$PROGRAM" --questions 3 --seed 1 --out odd.html
+"$PROGRAM" --questions 100 --solid mixed --level hard --seed 12 --out paper.html --key key.html
+
+# The widest letters make the key's longest line of options.
+card=$(printf 'DCDD%.0s' $(seq 25))
+"$PROGRAM" --questions 100 --solid tetrahedron --level standard --seed 999999999 \
+  --answers "$card" --out chosen.html --key chosen-key.html
+
 card=$(printf 'ABCD%.0s' $(seq 25))
 "$PROGRAM" --questions 100 --solid mixed --seed 999999999 --answers "$card" \
   --out mixed.html --key mixed-key.html
