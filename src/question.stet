@@ -149,6 +149,9 @@ fn false_choice(decoration: Decoration, kind: FlawKind, others: [Choice], edit r
   rotations = decoration.solid.shape().rotations
   var flaws = flaws_of_kind(decoration.solid, kind)
   for at in shuffled_positions(rotations.size, edit rng) {
+    // Shuffling only reorders them. The proof is much quicker for being told.
+    invariant every flaw in flaws { is_in_sight(decoration.solid, flaw) }
+
     if not is_fresh(decoration, decoration.view(rotations[at]), others) { continue }
     rng.shuffle(edit flaws)
     for flaw in flaws {
