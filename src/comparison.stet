@@ -45,9 +45,15 @@ fn first_difference(solid: Solid, a: [Picture], b: [Picture]) -> Size? {
   none
 }
 
-fn has_same_symbols(a: [Picture], b: [Picture]) -> Bool { unshared_symbol_count(a, b) == 0 }
+fn has_same_symbols(a: [Picture], b: [Picture]) -> Bool {
+  a.all(picture => has_symbol(b, picture.symbol))
+}
 
 // Counts the symbols that `a` has and `b` doesn't.
 fn unshared_symbol_count(a: [Picture], b: [Picture]) -> Int {
-  a.count(picture => not b.any(other => other.symbol == picture.symbol))
+  a.count(picture => not has_symbol(b, picture.symbol))
+}
+
+fn has_symbol(view: [Picture], symbol: Symbol) -> Bool {
+  view.any(picture => picture.symbol == symbol)
 }

@@ -8,7 +8,7 @@ import ./edge_check
 import ./geometry { is_rotation }
 import ./net { Net, cut_sets, random_net, unfold }
 import ./solid { Arrival, Edge, Rotation, Solid }
-import ./symbol { Picture }
+import ./symbol { Picture, Symbol }
 
 // A flaw is at a place that can be seen, but the `other` place of a swap may be out of sight. A
 // turn goes counterclockwise.
